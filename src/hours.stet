@@ -1,0 +1,127 @@
+// An office's weekly hours, as staff write them: "Mon-Fri 8am-5pm; Sat 09:00-12:00".
+import ./week { Day, Minute, TimeOfDay, minutes_per_day }
+
+// The office is open from `opens` until just before `closes`. If `closes` is the earlier time, it's
+// on the next day.
+pub data Shift { opens: TimeOfDay, closes: TimeOfDay }
+
+// Each of the shifts starts on each of the days.
+pub data Clause { days: List<Day>, shifts: List<Shift> }
+
+pub data Hours { clauses: List<Clause> }
+
+pub data BadHours { reason: Text }
+
+const whole_day = Shift { opens: 0, closes: minutes_per_day }
+
+pub fn Hours.is_open(self, minute: Minute) -> Bool {
+  @clauses.any(clause => {
+    clause.days.any(day => clause.shifts.any(shift => shift.covers(day, minute)))
+  })
+}
+
+fn Shift.covers(self, starts_on: Day, minute: Minute) -> Bool {
+  today = Day.of(minute)
+  time = minute % minutes_per_day
+  if @opens <= @closes { return today == starts_on and @opens <= time < @closes }
+
+  (today == starts_on and time >= @opens) or (today == starts_on.next() and time < @closes)
+}
+
+pub fn parse(text: Str) -> Hours {
+  lower = text.trim().lower_ascii()
+  if lower == "closed" { return Hours { clauses: [] } }
+  if lower == "always" {
+    return Hours { clauses: [Clause { days: copy Day.all[..], shifts: [whole_day] }] }
+  }
+
+  var clauses = List<Clause>()
+  for part in lower.split(';') { clauses.push(parse_clause(part)) }
+  Hours { clauses }
+}
+
+fn parse_clause(text: Str) -> Clause {
+  var days = List<Day>(), shifts = List<Shift>()
+  spaced = text.replace(",", " ")
+  for word in spaced.words() {
+    if word[0].is_digit() {
+      shifts.push(parse_shift(word))
+    } else if shifts.is_empty() {
+      for day in parse_days(word) { days.push_unique(day) }
+    } else {
+      fail BadHours { reason: "expected a time or a semicolon before \"{word}\"" }
+    }
+  }
+
+  if days.is_empty() or shifts.is_empty() {
+    fail BadHours { reason: "expected days and then times, as in Mon-Fri 8am-5pm" }
+  }
+
+  Clause { days, shifts }
+}
+
+fn parse_days(word: Str) -> List<Day> {
+  if word == "daily" { return copy Day.all[..] }
+
+  (first, last) = word.cut('-')
+  var day = parse_day(first)
+  last_day = parse_day(last else first)
+  var days: List<Day> = [day]
+  while day != last_day {
+    day = day.next()
+    days.push(day)
+  }
+
+  days
+}
+
+fn parse_day(word: Str) -> Day {
+  Day.all.first_where(day => word == day.name or word == day.short.lower_ascii())
+    else fail BadHours { reason: "\"{word}\" isn't a day, such as Mon" }
+}
+
+fn parse_shift(word: Str) -> Shift {
+  (from, some(until)) = word.cut('-') else fail not_a_shift(word)
+  opens = parse_time(from) else fail not_a_shift(word)
+  closes = parse_time(until) else fail not_a_shift(word)
+  if opens == minutes_per_day { fail not_a_shift(word) }
+  if opens == closes {
+    fail BadHours { reason: "\"{word}\" is unclear: for a whole day, write 00:00-24:00" }
+  }
+
+  // Whoever writes 09:00-05:00 probably means nine to five. Reading it as an overnight shift would
+  // send callers to an empty office all night.
+  if 60 <= closes < opens < 13 * 60 and not until.ends_with("m") {
+    fail BadHours { reason: "\"{word}\" is unclear: write it with am and pm" }
+  }
+
+  Shift { opens, closes: if closes == 0 { minutes_per_day } else { closes } }
+}
+
+fn not_a_shift(word: Str) -> BadHours {
+  BadHours { reason: "\"{word}\" isn't a range of times, such as 8:30am-5pm or 08:30-17:00" }
+}
+
+// Without am or pm the hour needs two digits, so that 1:00-5:00 isn't taken for the small hours.
+fn parse_time(text: Str) -> TimeOfDay? {
+  if text.strip_suffix("am") is some(clock) { return parse_half_day(clock) }
+  if text.strip_suffix("pm") is some(clock) { return 12 * 60 + try parse_half_day(clock) }
+
+  (hour, minutes) = text.cut(':')
+  TimeOfDay.of(try parse_two_digits(hour) * 60 + try parse_two_digits(try minutes))
+}
+
+// Reads "8" or "8:30" as minutes since 12 o'clock.
+fn parse_half_day(text: Str) -> TimeOfDay? {
+  (hour_digits, minutes) = text.cut(':')
+  hour = try hour_digits.parse_digits(10)
+  if not (1 <= hour <= 12) { return none }
+
+  Int(hour) % 12 * 60 + try parse_two_digits(minutes else "00")
+}
+
+// Reads 00 to 59.
+fn parse_two_digits(text: Str) -> Int? {
+  number = try text.parse_digits(10)
+  if text.size == 2 and number < 60 { Int(number) } else { none }
+}

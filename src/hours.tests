@@ -1,0 +1,74 @@
+fn at(day: Day, hour: Int, minute: Int = 0) -> Minute { (Int(day) * 24 + hour) * 60 + minute }
+
+fn open_minutes(text: Str) -> Int {
+  hours = parse(text)
+  var count = 0
+  for minute in 0..10_080 {
+    if hours.is_open(minute) { count += 1 }
+  }
+
+  count
+}
+
+test open_minutes {
+  "always"                               => 10_080
+  "Closed"                               => 0
+  "daily 00:00-24:00"                    => 10_080
+  "Mon-Fri 8am-5pm"                      => 2700
+  "monday, WED 08:00-12:00, 1pm-4:30pm"  => 900
+  "Fri-Mon 12pm-12am"                    => 2880
+  "Sat 12am-1am; Sun 9am-5am"            => 1260
+  "Mon-Fri 08:00-17:00; Wed 16:00-19:00" => 2820
+}
+
+test "an office is open at its opening minute and closed at its closing minute" {
+  hours = parse("Tue 8:30am-5pm")
+  expect not hours.is_open(at(:tuesday, 8, 29)) and hours.is_open(at(:tuesday, 8, 30))
+  expect hours.is_open(at(:tuesday, 16, 59)) and not hours.is_open(at(:tuesday, 17))
+}
+
+test "Sunday's night shift runs into Monday" {
+  hours = parse("Sun 22:00-06:00")
+  expect hours.is_open(at(:sunday, 22)) and hours.is_open(at(:monday, 5, 59))
+  expect not hours.is_open(at(:sunday, 5)) and not hours.is_open(at(:monday, 6))
+}
+
+type Start = Int where 0 <= it < 1440
+type Length = Int where 1 <= it < 1440
+
+fn twelve_hour(time: Int) -> Text {
+  half = if time % 1440 < 720 { "am" } else { "pm" }
+  "{(time / 60 + 11) % 12 + 1}:{(time % 60).zero_pad(2)}{half}"
+}
+
+test "a shift covers just the minutes from its start" (day: Day, start: Start, length: Length) {
+  hours = parse("{day.short} {twelve_hour(start)}-{twelve_hour(start + length)}")
+  first = Int(day) * 1440 + start
+  expect hours.is_open(first) and hours.is_open((first + length - 1) % 10_080)
+  expect not hours.is_open((first + 10_079) % 10_080)
+  expect not hours.is_open((first + length) % 10_080)
+}
+
+test "hours that could be misread are refused" {
+  times = each("9-5", "9:00-5:00", "09:00-05:00", "9am-05:00", "1:00-5:00", "00:00-00:00")
+  expect parse("Mon {times}") fails BadHours { .. }
+}
+
+test "malformed hours are refused" {
+  text = each(
+    "",
+    "Mon-Fri",
+    "8am-5pm",
+    "Mon 8am",
+    "Mon 8am-5pm;",
+    "Mon 8am-5pm Tue 9am-5pm",
+    "Mo 8am-5pm",
+    "Mon- 8am-5pm",
+    "Mon 0am-5pm",
+    "Mon 8am-13pm",
+    "Mon 08:60-17:00",
+    "Mon 08:00-24:01",
+    "Mon 24:00-06:00",
+  )
+  expect parse(text) fails BadHours { .. }
+}
