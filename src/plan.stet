@@ -1,0 +1,79 @@
+// The menus and their keys, which are the same all week. The search that proposes them can be as
+// clever as it likes, since the only way to make a Plan is to pass the check here.
+import ./catalog { Service }
+import ./keypad { Key }
+
+// A menu has at most the digits 1 to 9 to give out, and needs two choices to lead anywhere new.
+pub type ChoiceLimit = Int where 2 <= it <= 9
+
+// Where a key leads. A menu or a service is given by its position in their list.
+pub type Next = service(Size) | topic(menu: Size, name: Text) | more(menu: Size)
+
+pub data Choice { key: Key, next: Next }
+
+// The choices in the order in which they're read out.
+pub type Menu = List<Choice>
+
+// The first menu is the main one. `keys` has each service's key sequence.
+pub type Plan { pub readonly menus: List<Menu>, pub readonly keys: List<List<Key>> }
+
+// Returns the service that a caller reaches by pressing exactly these keys.
+pub fn dial(menus: [Menu], keys: [Key]) -> Size? {
+  var at: Size = 0
+  for index, key in keys {
+    menu = try menus.get(at)
+    choice = try menu.first_where(choice => choice.key == key)
+    match choice.next {
+      :service(service) => return if index == keys.size - 1 { service } else { none }
+      :topic(next, _) | :more(next) => at = next
+    }
+  }
+
+  none
+}
+
+pub spec fn reaches_every_service(menus: [Menu], keys: [List<Key>], services: [Service]) -> Bool {
+  keys.size == services.size and every i in 0..services.size { dial(menus, keys[i]) == i }
+}
+
+pub spec fn keeps_pins(menus: [Menu], services: [Service]) -> Bool {
+  every i, service in services {
+    if service.pin is some(pin) { dial(menus, pin) == i }
+  }
+}
+
+pub spec fn is_short(menus: [Menu], limit: ChoiceLimit) -> Bool {
+  every menu in menus { 1 <= menu.size <= limit }
+}
+
+// Returns none if the menus break a rule.
+pub fn checked(
+  take menus: List<Menu>,
+  take keys: List<List<Key>>,
+  services: [Service],
+  limit: ChoiceLimit,
+) -> Plan? {
+  claim if result is some(plan) {
+    reaches_every_service(plan.menus, plan.keys, services)
+      and keeps_pins(plan.menus, services)
+      and is_short(plan.menus, limit)
+  }
+
+  if keys.size != services.size { return none }
+  if not menus.all(menu => 1 <= menu.size <= limit and has_rising_keys(menu)) { return none }
+  for index, service in services {
+    if dial(menus, keys[index]) != index { return none }
+    if service.pin is some(pin) and pin != keys[index] { return none }
+  }
+
+  Plan { menus, keys }
+}
+
+// This also rules out two choices with one key.
+fn has_rising_keys(menu: [Choice]) -> Bool {
+  for i in 1..menu.size {
+    if Int(menu[i - 1].key) >= Int(menu[i].key) { return false }
+  }
+
+  true
+}

@@ -1,0 +1,43 @@
+fn service(pin: List<Key>? = none) -> Service {
+  Service { label: "", topic: "", calls: 0, pin, office: 0 }
+}
+
+// Service 0 is on the main menu, 1 is in a topic's menu, and 2 is on that topic's second page.
+fn sample_menus() -> List<Menu> {
+  [
+    [Choice { key: :one, next: :service(0) }, Choice { key: :two, next: :topic(1, "streets") }],
+    [Choice { key: :one, next: :service(1) }, Choice { key: :pound, next: :more(2) }],
+    [Choice { key: :one, next: :service(2) }],
+  ]
+}
+
+const sample_keys: List<List<Key>> = [[:one], [:two, :one], [:two, :pound, :one]]
+
+test "dialing needs all of a service's keys and no others" {
+  expect dial(sample_menus(), [:two, :pound, :one]) == 2
+  expect dial(sample_menus(), [:two, :pound]) is none
+  expect dial(sample_menus(), [:one, :one]) is none
+  expect dial(sample_menus(), [:three]) is none
+}
+
+test "the check passes good menus" {
+  services = [service(), service([:two, :one]), service()]
+  expect checked(sample_menus(), sample_keys, services, 2) is not none
+}
+
+test "the check refuses a lost service and a moved pin" {
+  expect checked(sample_menus(), sample_keys, List.filled(4, service()), 2) is none
+  expect checked(sample_menus(), sample_keys.reversed(), List.filled(3, service()), 2) is none
+  expect checked(sample_menus(), sample_keys, [service([:three]), service(), service()], 2) is none
+}
+
+test "the check refuses a long menu and a key that's used twice" {
+  services = List.filled(3, service())
+  var menus = sample_menus()
+  menus[0].push(Choice { key: :three, next: :service(1) })
+  expect checked(menus, sample_keys, services, 2) is none
+  expect checked(menus, sample_keys, services, 3) is not none
+
+  menus[0][2].key = :two
+  expect checked(menus, sample_keys, services, 3) is none
+}
