@@ -1,0 +1,136 @@
+// Puts a list of choices in order, and splits it into pages that are short enough. Each page but
+// the last ends with "for more options, press pound".
+import ./keypad { Key }
+import ./listening { Pace, key_press }
+import ./plan { ChoiceLimit }
+import ./wording
+
+// A key on one of the pages, which count from 0.
+pub data Spot { page: Size, key: Key }
+
+// A service or a topic. No two may have the same pin, and none may be pinned to the pound key.
+pub data Item { calls: Int, time_to_offer: Int, pin: Spot? = none }
+
+// An item, by its position among those that were given, and where it went.
+pub data Seat { item: Size, spot: Spot }
+
+pub data Pager { limit: ChoiceLimit, time_to_turn_page: Int }
+
+pub fn Pager.new(limit: ChoiceLimit, pace: Pace) -> Pager {
+  Pager { limit, time_to_turn_page: pace.time_to_say(wording.offer_more()) + key_press }
+}
+
+// Whether `a` saves more waiting by going before `b` than `b` would by going before `a`. On one
+// page with no pins, sorting by this gives the shortest average wait (Smith's rule).
+pub fn is_more_urgent(a: Item, b: Item) -> Bool {
+  i128(a.calls) * b.time_to_offer > i128(b.calls) * a.time_to_offer
+}
+
+// Seats the items by urgency, and returns the seats in the order in which they're read out. Returns
+// none if the pins leave no room.
+pub fn Pager.draft(self, items: [Item]) -> List<Seat>? {
+  var waiting = List<Size>()
+  for index, item in items {
+    if item.pin is none { waiting.push(index) }
+  }
+
+  waiting.sort_with((a, b) => is_more_urgent(items[a], items[b]))
+
+  var seats = List<Seat>()
+  for spot in try @spots(items) {
+    pinned = items.find_where(item => item.pin == spot)
+    seats.push(Seat { item: pinned else waiting.remove(0), spot })
+  }
+
+  seats
+}
+
+// Returns a spot for each item, in reading order. Pages fill up from the first, and from key 1.
+fn Pager.spots(self, items: [Item]) -> List<Spot>? {
+  pins = items.filter_map(item => item.pin)
+  var spots = List<Spot>(), unpinned = items.size - pins.size, page: Size = 0
+  loop {
+    pinned_here = pins.count(pin => pin.page == page)
+    is_last = pinned_here + unpinned <= @limit and pins.all(pin => pin.page <= page)
+    var room = @limit - pinned_here - if is_last { 0 } else { 1 }
+    if room < 0 { return none }
+
+    for key in Key.all {
+      spot = Spot { page, key }
+      if pins.has(spot) {
+        spots.push(spot)
+      } else if room > 0 and unpinned > 0 {
+        spots.push(spot)
+        room -= 1
+        unpinned -= 1
+      }
+    }
+
+    if is_last { return spots }
+    page += 1
+  }
+}
+
+// The time that all callers together spend on these pages.
+pub fn Pager.cost(self, items: [Item], seats: [Seat]) -> i128 {
+  var total: i128 = 0, heard = 0
+  for seat in seats {
+    item = items[seat.item]
+    heard += item.time_to_offer
+    total += i128(item.calls) * (heard + seat.spot.page * @time_to_turn_page + key_press)
+  }
+
+  total
+}
+
+// Urgency doesn't allow for page turns or pins. So this moves items by up to two pages, for as long
+// as that lowers the cost.
+pub fn Pager.improve(self, items: [Item], edit seats: List<Seat>) {
+  var movable = List<Size>()
+  for index, seat in seats {
+    if items[seat.item].pin is none { movable.push(index) }
+  }
+
+  var lowest = @cost(items, seats)
+  loop {
+    cost_before = lowest
+    for first in 0..movable.size {
+      for last in first + 1..min(first + 2 * @limit, movable.size) {
+        for move in Move.all {
+          move.apply(edit seats, movable[first..last + 1])
+          cost = @cost(items, seats)
+          if cost < lowest {
+            lowest = cost
+          } else {
+            move.undo.apply(edit seats, movable[first..last + 1])
+          }
+        }
+      }
+    }
+
+    if lowest == cost_before { return }
+  }
+}
+
+// The ways to reorder the items in a stretch of seats.
+table Move      | undo: Move {
+  swap_ends     | :swap_ends
+  first_to_last | :last_to_first
+  last_to_first | :first_to_last
+}
+
+fn Move.apply(self, edit seats: List<Seat>, stretch: [Size]) {
+  match self {
+    :swap_ends => swap_items(edit seats, stretch[0], stretch[stretch.size - 1])
+    :first_to_last => for i in 1..stretch.size {
+      swap_items(edit seats, stretch[i - 1], stretch[i])
+    }
+    :last_to_first => for i in reverse 1..stretch.size {
+      swap_items(edit seats, stretch[i - 1], stretch[i])
+    }
+  }
+}
+
+fn swap_items(edit seats: List<Seat>, a: Size, b: Size) {
+  (seats[a].item, seats[b].item) = (seats[b].item, seats[a].item)
+}
