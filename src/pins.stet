@@ -1,0 +1,79 @@
+// Works out what the pinned key sequences mean for the menus, and refuses pins that clash.
+import ./catalog { Refusal, Service }
+import ./keypad { Key }
+import ./paging { Spot }
+
+// "2 # 1" pins the service's topic to key 2 of the main menu, and the service to key 1 on the
+// second page of that topic's menu. "3" pins the service to the main menu itself, and leaves its
+// topic free.
+pub data Pin { topic: Spot?, service: Spot }
+
+// Returns the pin of each service.
+pub fn of(services: [Service]) -> List<Pin?> {
+  var pins = List<Pin?>(), problems = List<Text>()
+  for service in services {
+    keys = service.pin else {
+      pins.push(none)
+      continue
+    }
+
+    pin = split(keys)
+    if pin is none {
+      problems.push("{describe(service)}: a pin has one or two digits, and ends with one")
+    }
+
+    for index, earlier in pins {
+      if clash(services[index], earlier else continue, service, pin else continue) is some(reason) {
+        problems.push("{describe(services[index])} and {describe(service)}: {reason}")
+        break
+      }
+    }
+
+    pins.push(pin)
+  }
+
+  if not problems.is_empty() { fail Refusal { problems } }
+
+  pins
+}
+
+fn split(keys: [Key]) -> Pin? {
+  var spots = List<Spot>(), page: Size = 0
+  for key in keys {
+    if key == :pound {
+      page += 1
+    } else {
+      spots.push(Spot { page, key })
+      page = 0
+    }
+  }
+
+  if page > 0 { return none }
+
+  match spots {
+    [service] => Pin { topic: none, service }
+    [topic, service] => Pin { topic, service }
+    else => none
+  }
+}
+
+fn Pin.on_main_menu(self) -> Spot { @topic else @service }
+
+fn clash(a: Service, a_pin: Pin, b: Service, b_pin: Pin) -> Text? {
+  if a_pin == b_pin { return "two services can't have the same keys" }
+
+  are_in_topics = a_pin.topic is not none and b_pin.topic is not none
+  share_a_key = a_pin.on_main_menu() == b_pin.on_main_menu()
+  if share_a_key and not are_in_topics { return "one key can't lead to both a service and a menu" }
+  if share_a_key and a.topic != b.topic { return "one key can't lead to two topics" }
+  if not share_a_key and are_in_topics and a.topic == b.topic {
+    return "one topic can't have two keys"
+  }
+
+  none
+}
+
+fn describe(service: Service) -> Text {
+  keys = service.pin else panic("only pinned services are described")
+  "\"{service.label}\" (pin {keypad.written(keys)})"
+}
