@@ -1,0 +1,64 @@
+// Decides which services go in their topic's menu, and which go on the main menu.
+import ./catalog { Service }
+import ./listening { Pace }
+import ./paging { Item, Spot }
+import ./pins
+
+// A service or a topic, by its position in their list.
+pub type Subject = service(Size) | topic(Size)
+
+pub data Entry { subject: Subject, item: Item }
+
+pub data Topic {
+  name: Text,
+  time_to_offer: Int,
+  pin: Spot? = none,
+  inside: List<Entry> = [],     // The topic has no menu if this is empty.
+  shortcuts: List<Entry> = [],  // Its services that are on the main menu.
+}
+
+pub fn topics(services: [Service], pace: Pace) -> List<Topic> {
+  var by_name = Map<Text, Topic>()
+  for index, pin in pins.of(services) {
+    service = services[index]
+    edit topic = by_name.get_or_insert(service.topic, Topic {
+      name: service.topic,
+      time_to_offer: pace.time_to_offer(service.topic),
+    })
+
+    time_to_offer = pace.time_to_offer(service.label)
+    item = Item { calls: service.calls, time_to_offer, pin: pin?.service }
+    entry = Entry { subject: :service(index), item }
+    if pin is some(given) and given.topic is none {
+      topic.shortcuts.push(entry)
+    } else {
+      topic.inside.push(entry)
+      topic.pin = topic.pin else pin?.topic
+    }
+  }
+
+  for _, edit topic in by_name { topic.skip_menu_of_one() }
+
+  by_name.values()
+}
+
+// A menu with one choice would only waste a key press.
+fn Topic.skip_menu_of_one(edit self) {
+  if @inside.size == 1 and @pin is none { @shortcuts.push(@inside.remove(0)) }
+}
+
+pub fn main_menu(topics: [Topic]) -> List<Entry> {
+  var entries = List<Entry>()
+  for index, topic in topics {
+    entries.extend(topic.shortcuts)
+    if topic.inside.is_empty() { continue }
+
+    calls = topic.inside.sum(entry => Int(entry.item.calls))
+    item = Item { calls, time_to_offer: topic.time_to_offer, pin: topic.pin }
+    entries.push(Entry { subject: :topic(index), item })
+  }
+
+  entries
+}
+
+pub fn items_of(entries: [Entry]) -> List<Item> { entries.map(entry => entry.item) }
