@@ -1,0 +1,55 @@
+// The menus as one list, in which each topic is followed by its services.
+import unicode
+import ./catalog { Service }
+import ./keypad { Key }
+import ./listening { Pace, seconds_text }
+import ./plan { Plan }
+
+// `service` is none for a topic.
+pub data Line { keys: List<Key>, label: Text, service: Size?, is_in_topic: Bool }
+
+pub fn lines(plan: Plan, services: [Service]) -> List<Line> {
+  var found = List<Line>()
+  add_lines(edit found, plan, services, 0, [])
+  found
+}
+
+fn add_lines(edit found: List<Line>, plan: Plan, services: [Service], menu: Size, path: [Key]) {
+  is_in_topic = path.any(key => key != :pound)
+  for choice in plan.menus[menu] {
+    keys = path + [choice.key]
+    match choice.next {
+      :service(service) => {
+        found.push(Line { keys, label: services[service].label, service, is_in_topic })
+      }
+      :topic(next, name) => {
+        found.push(Line { keys, label: name, service: none, is_in_topic })
+        add_lines(edit found, plan, services, next, keys)
+      }
+      :more(next) => add_lines(edit found, plan, services, next, keys)
+    }
+  }
+}
+
+// What the command prints: the menus, and how long callers wait.
+pub fn report(plan: Plan, services: [Service], pace: Pace) -> Text {
+  var rows: List<List<Text>> = [["Keys", "Choice", "Calls", "Wait"]]
+  for line in lines(plan, services) {
+    indent = if line.is_in_topic { "  " } else { "" }
+    var row: List<Text> = [keypad.written(line.keys), "{indent}{line.label}"]
+    if line.service is some(service) {
+      row.push(services[service].calls.with_commas())
+      row.push(seconds_text(listening.wait(plan, services, service, pace)))
+    }
+
+    rows.push(row)
+  }
+
+  var text = unicode.format_table(rows, [:left, :left, :right, :right])
+  text.add("\n{services.size.with_noun("service")} in {plan.menus.size.with_noun("menu")}.")
+  if listening.average_wait(plan, services, pace) is some(average) {
+    text.add(" The average wait is {seconds_text(average)}.")
+  }
+
+  text + "\n"
+}
