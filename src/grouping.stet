@@ -50,8 +50,13 @@ fn Topic.skip_menu_of_one(edit self) {
 pub fn main_menu(topics: [Topic]) -> List<Entry> {
   var entries = List<Entry>()
   for index, topic in topics {
-    entries.extend(topic.shortcuts)
-    if topic.inside.is_empty() { continue }
+    has_menu = not topic.inside.is_empty()
+    topic_position: Size? = if has_menu { entries.size + topic.shortcuts.size } else { none }
+    for entry in topic.shortcuts {
+      entries.push(Entry { ..entry, item: Item { ..entry.item, topic: topic_position } })
+    }
+
+    if not has_menu { continue }
 
     calls = topic.inside.sum(entry => Int(entry.item.calls))
     item = Item { calls, time_to_offer: topic.time_to_offer, pin: topic.pin }

@@ -9,7 +9,14 @@ import ./wording
 pub data Spot { page: Size, key: Key }
 
 // A service or a topic. No two may have the same pin, and none may be pinned to the pound key.
-pub data Item { calls: Int, time_to_offer: Int, pin: Spot? = none }
+// `topic` is for a service that's offered beside its own topic, and is the position of that item.
+pub data Item { calls: Int, time_to_offer: Int, pin: Spot? = none, topic: Size? = none }
+
+// A service is hidden if it's read out after its own topic, since its callers would choose the
+// topic and not find it there. That's worse than any wait. `wait` is the total for all calls.
+pub data Cost { hidden: Int, wait: i128 }
+
+pub Cost is Ordered
 
 // An item, by its position among those that were given, and where it went.
 pub data Seat { item: Size, spot: Spot }
@@ -29,20 +36,33 @@ pub fn is_more_urgent(a: Item, b: Item) -> Bool {
 // Seats the items by urgency, and returns the seats in the order in which they're read out. Returns
 // none if the pins leave no room.
 pub fn Pager.draft(self, items: [Item]) -> List<Seat>? {
-  var waiting = List<Size>()
+  var waiting = List<Size>(), pinned = Map<Spot, Size>()
+  var unseated_services = List.filled(items.size, 0)
   for index, item in items {
-    if item.pin is none { waiting.push(index) }
+    if item.pin is some(pin) { pinned[pin] = index } else { waiting.push(index) }
+    if item.topic is some(topic) { unseated_services[topic] += 1 }
   }
 
   waiting.sort_with((a, b) => is_more_urgent(items[a], items[b]))
-
   var seats = List<Seat>()
   for spot in try @spots(items) {
-    pinned = items.find_where(item => item.pin == spot)
-    seats.push(Seat { item: pinned else waiting.remove(0), spot })
+    item = pinned.get(spot) else waiting.remove(next_to_seat(items, waiting, unseated_services))
+    if items[item].topic is some(topic) { unseated_services[topic] -= 1 }
+    seats.push(Seat { item, spot })
   }
 
   seats
+}
+
+// Returns a position in `waiting`. When a topic's turn comes, its services go first. If one of
+// those is pinned further on, the topic lets other items pass.
+fn next_to_seat(items: [Item], waiting: [Size], unseated_services: [Int]) -> Size {
+  for position, item in waiting {
+    if unseated_services[item] == 0 { return position }
+    if waiting.find_where(other => items[other].topic == item) is some(service) { return service }
+  }
+
+  0
 }
 
 // Returns a spot for each item, in reading order. Pages fill up from the first, and from key 1.
@@ -71,16 +91,17 @@ fn Pager.spots(self, items: [Item]) -> List<Spot>? {
   }
 }
 
-// The time that all callers together spend on these pages.
-pub fn Pager.cost(self, items: [Item], seats: [Seat]) -> i128 {
-  var total: i128 = 0, heard = 0
+pub fn Pager.cost(self, items: [Item], seats: [Seat]) -> Cost {
+  var cost = Cost { hidden: 0, wait: 0 }, heard = 0, is_heard = List.filled(items.size, false)
   for seat in seats {
     item = items[seat.item]
     heard += item.time_to_offer
-    total += i128(item.calls) * (heard + seat.spot.page * @time_to_turn_page + key_press)
+    cost.wait += i128(item.calls) * (heard + seat.spot.page * @time_to_turn_page + key_press)
+    if item.topic is some(topic) and is_heard[topic] { cost.hidden += 1 }
+    is_heard[seat.item] = true
   }
 
-  total
+  cost
 }
 
 // Urgency doesn't allow for page turns or pins. So this moves items by up to two pages, for as long

@@ -38,6 +38,14 @@ test "other choices go around the pins" {
   expect keys_of([item(5), pinned(2, :seven)], 3) == ["1", "##7"]
 }
 
+test "a service is read out before its own topic" {
+  service = Item { ..item(2), topic: 0 }
+  expect keys_of([item(90), service, item(5)], 3) == ["2", "1", "3"]
+
+  pinned_service = Item { ..pinned(0, :two), topic: 0 }
+  expect keys_of([item(90), pinned_service, item(5)], 3) == ["3", "2", "1"]
+}
+
 test "pins can leave no room" {
   expect keys_of([pinned(0, :one), pinned(0, :two)], 2) == ["1", "2"]
   expect keys_of([pinned(0, :one), pinned(0, :two), item(1)], 2) is none
@@ -63,5 +71,5 @@ fn least_wait(items: [Item], heard: Int) -> Int {
 test "no order of a single page has a shorter wait" (drawn: FewItems) {
   items = drawn.map(((calls, words)) => item(calls, words))
   seats = pager_for(6).draft(items) else panic("there are no pins")
-  expect pager_for(6).cost(items, seats) == least_wait(items, 0)
+  expect pager_for(6).cost(items, seats).wait == least_wait(items, 0)
 }
