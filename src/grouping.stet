@@ -43,7 +43,7 @@ pub fn topics(services: [Service], pace: Pace) -> List<Topic> {
 }
 
 // A menu with one choice would only waste a key press.
-fn Topic.skip_menu_of_one(edit self) {
+pub fn Topic.skip_menu_of_one(edit self) {
   if @inside.size == 1 and @pin is none { @shortcuts.push(@inside.remove(0)) }
 }
 

@@ -5,6 +5,7 @@ import ./keypad { Key }
 import ./listening { Pace }
 import ./paging { Pager }
 import ./plan { Choice, ChoiceLimit, Menu, Plan }
+import ./shortcuts
 
 pub fn design(services: [Service], limit: ChoiceLimit, pace: Pace) -> Plan {
   require not services.is_empty()
@@ -16,7 +17,7 @@ pub fn design(services: [Service], limit: ChoiceLimit, pace: Pace) -> Plan {
   }
 
   pager = Pager.new(limit, pace)
-  topics = grouping.topics(services, pace)
+  topics = shortcuts.choose(grouping.topics(services, pace), pager)
   var draft = Draft { menus: [], keys: List.filled(services.size, List<Key>()) }
   draft.add_pages("the main menu", grouping.main_menu(topics), [], topics, pager)
   plan.checked(draft.menus, draft.keys, services, limit)

@@ -24,17 +24,38 @@ fn town() -> List<Service> {
 }
 
 test "services are grouped by topic, with the most calls first" {
-  expect keys_of(town(), 3) == ["2 2", "2 1", "2 3", "1 3", "1 1", "1 2"]
+  expect keys_of(town(), 2) == ["2 # 1", "2 1", "2 # 2", "1 # 2", "1 1", "1 # 1"]
 }
 
-test "a topic with one service has no menu" {
-  expect keys_of(town() + [service("taxis", "travel", 1)], 3)[6] == "3"
-}
+test "a topic with one service has no menu" { expect keys_of(town()[..4], 2)[3] == "2" }
 
 test "a pin holds its service and its topic against demand" {
   var services = town()
   services[2].pin = [:one, :one]
-  expect keys_of(services, 3) == ["1 3", "1 2", "1 1", "2 3", "2 1", "2 2"]
+  expect keys_of(services, 2) == ["1 # 2", "1 # 1", "1 1", "2 # 2", "2 1", "2 # 1"]
+}
+
+test "a very common service goes on the main menu, ahead of its topic" {
+  var services = town()
+  services[1].calls = 500
+  expect keys_of(services, 3) == ["3 1", "1", "3 2", "2 3", "2 1", "2 2"]
+}
+
+test "a lone topic's services are the main menu" {
+  expect keys_of(town()[..3], 3) == ["2", "1", "3"]
+}
+
+test "a service that its topic's pins crowd out goes on the main menu" {
+  var services = town()[..2] + [service("snow", "streets", 0)]
+  services[0].pin = [:two, :one]
+  services[1].pin = [:two, :two]
+  expect keys_of(services, 2) == ["2 1", "2 2", "1"]
+
+  services[2].pin = [:two, :three]
+  expect design(services, 2, pace) fails Refusal(e)
+    and e.problems == [
+      "the pins leave no room in the menu for streets: remove one, or allow more than 2 choices",
+    ]
 }
 
 test "pins that fill the main menu are refused" {
@@ -91,3 +112,21 @@ test "each service is offered once, and only under its own topic" (
 
   expect offered.sorted() == List.filled_by(services.size, i => Int(i))
 }
+
+test "without pins, no shortcut is read out after its topic" (
+  drawing: Drawing,
+  limit: ChoiceLimit,
+) {
+  services = services_of(drawing)
+  keys = design(services, limit, pace).keys
+  for i, shortcut in services {
+    if digits_in(keys[i]) != 1 { continue }
+    for j, other in services {
+      if other.topic == shortcut.topic and digits_in(keys[j]) == 2 {
+        expect keys[i].map(key => Int(key)) < keys[j].map(key => Int(key))
+      }
+    }
+  }
+}
+
+fn digits_in(keys: [Key]) -> Int { keys.count(key => key != :pound) }
