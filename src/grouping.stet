@@ -7,7 +7,7 @@ import ./pins
 // A service or a topic, by its position in their list.
 pub type Subject = service(Size) | topic(Size)
 
-pub data Entry { subject: Subject, item: Item }
+pub data Entry { subject: Subject, label: Text, item: Item }
 
 pub data Topic {
   name: Text,
@@ -28,7 +28,7 @@ pub fn topics(services: [Service], pace: Pace) -> List<Topic> {
 
     time_to_offer = pace.time_to_offer(service.label)
     item = Item { calls: service.calls, time_to_offer, pin: pin?.service }
-    entry = Entry { subject: :service(index), item }
+    entry = Entry { subject: :service(index), label: service.label, item }
     if pin is some(given) and given.topic is none {
       topic.shortcuts.push(entry)
     } else {
@@ -60,7 +60,7 @@ pub fn main_menu(topics: [Topic]) -> List<Entry> {
 
     calls = topic.inside.sum(entry => Int(entry.item.calls))
     item = Item { calls, time_to_offer: topic.time_to_offer, pin: topic.pin }
-    entries.push(Entry { subject: :topic(index), item })
+    entries.push(Entry { subject: :topic(index), label: topic.name, item })
   }
 
   entries

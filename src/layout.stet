@@ -6,6 +6,7 @@ import ./listening { Pace }
 import ./paging { Pager }
 import ./plan { Choice, ChoiceLimit, Menu, Plan }
 import ./shortcuts
+import ./wording
 
 pub fn design(services: [Service], limit: ChoiceLimit, pace: Pace) -> Plan {
   require not services.is_empty()
@@ -48,20 +49,22 @@ fn Draft.add_pages(
   for seat in seats {
     path = keys + List.filled(seat.spot.page, Key.pound) + [seat.spot.key]
     page = first_page + seat.spot.page
+    key = seat.spot.key
+    label = entries[seat.item].label
     match entries[seat.item].subject {
       :service(service) => {
-        @menus[page].push(Choice { key: seat.spot.key, next: :service(service) })
+        @menus[page].push(Choice { key, label, next: :service(service) })
         @keys[service] = path
       }
       :topic(index) => {
         topic = topics[index]
-        @menus[page].push(Choice { key: seat.spot.key, next: :topic(@menus.size, topic.name) })
+        @menus[page].push(Choice { key, label, next: :menu(@menus.size) })
         @add_pages("the menu for {topic.name}", topic.inside, path, topics, pager)
       }
     }
   }
 
   for page in first_page..last_page {
-    @menus[page].push(Choice { key: :pound, next: :more(page + 1) })
+    @menus[page].push(Choice { key: :pound, label: wording.more_options, next: :menu(page + 1) })
   }
 }

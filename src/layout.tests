@@ -100,9 +100,10 @@ test "each service is offered once, and only under its own topic" (
   for index, menu in menus {
     for choice in menu {
       match choice.next {
-        :topic(next, name) => topic_of_menu[next] = name
-        :more(next) => topic_of_menu[next] = topic_of_menu[index]
+        :menu(next) if choice.key == :pound => topic_of_menu[next] = topic_of_menu[index]
+        :menu(next) => topic_of_menu[next] = choice.label
         :service(i) => {
+          expect choice.label == services[i].label
           expect topic_of_menu[index] is none or topic_of_menu[index] == services[i].topic
           offered.push(i)
         }

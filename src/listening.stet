@@ -3,7 +3,7 @@
 // A caller hears each menu up to the end of the right choice, and then presses its key. The
 // greeting isn't counted, since no order of choices changes it.
 import ./catalog { Service }
-import ./plan { Choice, Plan }
+import ./plan { Plan }
 import ./wording
 
 pub type WordsPerMinute = Int where 1 <= it <= 1000
@@ -20,25 +20,16 @@ pub fn Pace.time_to_say(self, text: Str) -> Int {
 // Every key's name is one word, so this doesn't depend on which key the choice gets.
 pub fn Pace.time_to_offer(self, label: Str) -> Int { @time_to_say(wording.offer(label, :one)) }
 
-// What a choice says while every office is open.
-pub fn usual_prompt(choice: Choice, services: [Service]) -> Text {
-  match choice.next {
-    :service(index) => wording.offer(services[index].label, choice.key)
-    :topic(_, name) => wording.offer(name, choice.key)
-    :more(_) => wording.offer_more()
-  }
-}
-
-// Returns the time that it takes to reach one service.
-pub fn wait(plan: Plan, services: [Service], service: Size, pace: Pace) -> Int {
+// Returns the time that it takes to reach one service, while every office is open.
+pub fn wait(plan: Plan, service: Size, pace: Pace) -> Int {
   var total = 0, menu: Size = 0
   for key in plan.keys[service] {
     for choice in plan.menus[menu] {
-      total += pace.time_to_say(usual_prompt(choice, services))
+      total += pace.time_to_offer(choice.label)
       if choice.key != key { continue }
 
       total += key_press
-      if choice.next is :topic(next, _) | :more(next) { menu = next }
+      if choice.next is :menu(next) { menu = next }
       break
     }
   }
@@ -50,7 +41,7 @@ pub fn wait(plan: Plan, services: [Service], service: Size, pace: Pace) -> Int {
 pub fn average_wait(plan: Plan, services: [Service], pace: Pace) -> Int? {
   var total: i128 = 0, calls: i128 = 0
   for index, service in services {
-    total += i128(service.calls) * wait(plan, services, index, pace)
+    total += i128(service.calls) * wait(plan, index, pace)
     calls += service.calls
   }
 

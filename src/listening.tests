@@ -1,34 +1,32 @@
 import ./catalog { Calls }
-import ./plan as plans
+import ./plan as plans { Choice }
 
 const word_a_second = Pace { words_per_minute: 60 }
 
 fn sample_services(calls: [Calls; 3]) -> List<Service> {
-  labels = ["an operator", "potholes", "broken street lights"]
-  List.filled_by(3, i => Service {
-    label: labels[i],
-    topic: "",
-    calls: calls[i],
-    pin: none,
-    office: i,
-  })
+  calls.map(count => Service { label: "", topic: "", calls: count, pin: none, office: 0 })
 }
 
 fn sample_plan() -> Plan {
   menus: List<plans.Menu> = [
-    [Choice { key: :one, next: :service(0) }, Choice { key: :two, next: :topic(1, "streets") }],
-    [Choice { key: :one, next: :service(1) }, Choice { key: :pound, next: :more(2) }],
-    [Choice { key: :one, next: :service(2) }],
+    [
+      Choice { key: :one, label: "an operator", next: :service(0) },
+      Choice { key: :two, label: "streets", next: :menu(1) },
+    ],
+    [
+      Choice { key: :one, label: "potholes", next: :service(1) },
+      Choice { key: :pound, label: "more options", next: :menu(2) },
+    ],
+    [Choice { key: :one, label: "broken street lights", next: :service(2) }],
   ]
   plans.checked(menus, [[:one], [:two, :one], [:two, :pound, :one]], sample_services([0; 3]), 2)
     else panic("the sample keeps the rules")
 }
 
 test "a caller waits for the words up to the right choice, and for each key" {
-  services = sample_services([0; 3])
-  expect wait(sample_plan(), services, 0, word_a_second) == (5 + 2) * 1000
-  expect wait(sample_plan(), services, 1, word_a_second) == (5 + 4 + 2 + 4 + 2) * 1000
-  expect wait(sample_plan(), services, 2, word_a_second) == (5 + 4 + 2 + 4 + 5 + 2 + 6 + 2) * 1000
+  expect wait(sample_plan(), 0, word_a_second) == (5 + 2) * 1000
+  expect wait(sample_plan(), 1, word_a_second) == (5 + 4 + 2 + 4 + 2) * 1000
+  expect wait(sample_plan(), 2, word_a_second) == (5 + 4 + 2 + 4 + 5 + 2 + 6 + 2) * 1000
 }
 
 test "the average is weighted by call volume" {

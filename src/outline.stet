@@ -8,25 +8,22 @@ import ./plan { Plan }
 // `service` is none for a topic.
 pub data Line { keys: List<Key>, label: Text, service: Size?, is_in_topic: Bool }
 
-pub fn lines(plan: Plan, services: [Service]) -> List<Line> {
+pub fn lines(plan: Plan) -> List<Line> {
   var found = List<Line>()
-  add_lines(edit found, plan, services, 0, [])
+  add_lines(edit found, plan, 0, [])
   found
 }
 
-fn add_lines(edit found: List<Line>, plan: Plan, services: [Service], menu: Size, path: [Key]) {
+fn add_lines(edit found: List<Line>, plan: Plan, menu: Size, path: [Key]) {
   is_in_topic = path.any(key => key != :pound)
   for choice in plan.menus[menu] {
-    keys = path + [choice.key]
+    line = Line { keys: path + [choice.key], label: choice.label, service: none, is_in_topic }
     match choice.next {
-      :service(service) => {
-        found.push(Line { keys, label: services[service].label, service, is_in_topic })
+      :service(service) => found.push(Line { ..line, service })
+      :menu(next) => {
+        if choice.key != :pound { found.push(line) }
+        add_lines(edit found, plan, next, line.keys)
       }
-      :topic(next, name) => {
-        found.push(Line { keys, label: name, service: none, is_in_topic })
-        add_lines(edit found, plan, services, next, keys)
-      }
-      :more(next) => add_lines(edit found, plan, services, next, keys)
     }
   }
 }
@@ -34,12 +31,12 @@ fn add_lines(edit found: List<Line>, plan: Plan, services: [Service], menu: Size
 // What the command prints: the menus, and how long callers wait.
 pub fn report(plan: Plan, services: [Service], pace: Pace) -> Text {
   var rows: List<List<Text>> = [["Keys", "Choice", "Calls", "Wait"]]
-  for line in lines(plan, services) {
+  for line in lines(plan) {
     indent = if line.is_in_topic { "  " } else { "" }
     var row: List<Text> = [keypad.written(line.keys), "{indent}{line.label}"]
     if line.service is some(service) {
       row.push(services[service].calls.with_commas())
-      row.push(seconds_text(listening.wait(plan, services, service, pace)))
+      row.push(seconds_text(listening.wait(plan, service, pace)))
     }
 
     rows.push(row)

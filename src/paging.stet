@@ -24,7 +24,7 @@ pub data Seat { item: Size, spot: Spot }
 pub data Pager { limit: ChoiceLimit, time_to_turn_page: Int }
 
 pub fn Pager.new(limit: ChoiceLimit, pace: Pace) -> Pager {
-  Pager { limit, time_to_turn_page: pace.time_to_say(wording.offer_more()) + key_press }
+  Pager { limit, time_to_turn_page: pace.time_to_offer(wording.more_options) + key_press }
 }
 
 // Whether `a` saves more waiting by going before `b` than `b` would by going before `a`. On one

@@ -7,9 +7,9 @@ import ./keypad { Key }
 pub type ChoiceLimit = Int where 2 <= it <= 9
 
 // Where a key leads. A menu or a service is given by its position in their list.
-pub type Next = service(Size) | topic(menu: Size, name: Text) | more(menu: Size)
+pub type Next = service(Size) | menu(Size)
 
-pub data Choice { key: Key, next: Next }
+pub data Choice { key: Key, label: Text, next: Next }
 
 // The choices in the order in which they're read out.
 pub type Menu = List<Choice>
@@ -25,7 +25,7 @@ pub fn dial(menus: [Menu], keys: [Key]) -> Size? {
     choice = try menu.first_where(choice => choice.key == key)
     match choice.next {
       :service(service) => return if index == keys.size - 1 { service } else { none }
-      :topic(next, _) | :more(next) => at = next
+      :menu(next) => at = next
     }
   }
 

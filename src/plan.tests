@@ -5,9 +5,15 @@ fn service(pin: List<Key>? = none) -> Service {
 // Service 0 is on the main menu, 1 is in a topic's menu, and 2 is on that topic's second page.
 fn sample_menus() -> List<Menu> {
   [
-    [Choice { key: :one, next: :service(0) }, Choice { key: :two, next: :topic(1, "streets") }],
-    [Choice { key: :one, next: :service(1) }, Choice { key: :pound, next: :more(2) }],
-    [Choice { key: :one, next: :service(2) }],
+    [
+      Choice { key: :one, label: "an operator", next: :service(0) },
+      Choice { key: :two, label: "streets", next: :menu(1) },
+    ],
+    [
+      Choice { key: :one, label: "potholes", next: :service(1) },
+      Choice { key: :pound, label: "more options", next: :menu(2) },
+    ],
+    [Choice { key: :one, label: "broken street lights", next: :service(2) }],
   ]
 }
 
@@ -34,7 +40,7 @@ test "the check refuses a lost service and a moved pin" {
 test "the check refuses a long menu and a key that's used twice" {
   services = List.filled(3, service())
   var menus = sample_menus()
-  menus[0].push(Choice { key: :three, next: :service(1) })
+  menus[0].push(Choice { key: :three, label: "potholes", next: :service(1) })
   expect checked(menus, sample_keys, services, 2) is none
   expect checked(menus, sample_keys, services, 3) is not none
 

@@ -1,12 +1,13 @@
 // Every sentence that a caller hears, apart from the ones that staff write.
 import ./keypad { Key }
 
-// Offers a service whose office is open, or a topic.
-pub fn offer(label: Str, key: Key) -> Text { "For {label}, {press(key)}" }
+// The label of the pound key, which leads to a menu's next page.
+pub const more_options = "more options"
 
-pub fn offer_more() -> Text { offer("more options", :pound) }
+// Offers a menu, or a service whose office is open.
+pub fn offer(label: Str, key: Key) -> Text { "For {label}, {press(key)}" }
 
 fn press(key: Key) -> Text { "press {key.name}." }
 
 expect offer("potholes", :two) == "For potholes, press two."
-expect offer_more() == "For more options, press pound."
+expect offer(more_options, :pound) == "For more options, press pound."
