@@ -1,0 +1,92 @@
+// What the phone system does during one period of the week.
+import codec
+import sha256
+import ./catalog { Catalog, Office, Service }
+import ./plan { Choice, Plan }
+import ./routing { Destination, Stranded }
+import ./timetable { Period }
+import ./wording
+
+// `clip` names the recording. It depends only on the words, so recordings outlast a new catalog.
+pub data Prompt { clip: Text, text: Text }
+
+// Plays the prompts, and then waits for the key of one of the choices.
+pub data SpokenMenu { say: List<Prompt>, choices: List<Choice> }
+
+pub type Action = transfer(phone: Text) | voicemail(mailbox: Text) | hang_up
+
+// What happens once a caller has chosen a service.
+pub data Ending { id: Text, say: List<Prompt>, then: Action }
+
+// A call begins with the greeting and the first menu. `services` is in the catalog's order.
+pub data Flow { greeting: List<Prompt>, menus: List<SpokenMenu>, services: List<Ending> }
+
+// A service whose callers would be left with nothing.
+pub data DeadEnd { service: Size, reason: Stranded }
+
+pub spec fn Flow.keypad_menus(self) -> [plan.Menu] { @menus.map(menu => menu.choices) }
+
+pub fn of(catalog: Catalog, plan: Plan, period: Period, greeting: Str) -> Flow {
+  claim if succeeds { result.keypad_menus() == plan.menus }
+
+  var destinations = List<Destination>(), endings = List<Ending>()
+  for index, service in catalog.services {
+    destination = routing.destination(catalog.offices, period, service.office) catch reason {
+      fail DeadEnd { service: index, reason }
+    }
+
+    endings.push(ending(catalog.offices, service, destination))
+    destinations.push(destination)
+  }
+
+  menus = plan.menus.map(menu => {
+    say = menu.map(choice => offer(choice, catalog.services, destinations))
+    SpokenMenu { say, choices: menu }
+  })
+
+  Flow { greeting: welcome(greeting, catalog.services, period), menus, services: endings }
+}
+
+fn welcome(greeting: Str, services: [Service], period: Period) -> List<Prompt> {
+  open_count = services.count(service => period.is_open[service.office])
+  if open_count == services.size { return [prompt(greeting)] }
+
+  [prompt(greeting), prompt(if open_count == 0 { wording.all_closed } else { wording.some_closed })]
+}
+
+fn offer(choice: Choice, services: [Service], destinations: [Destination]) -> Prompt {
+  if choice.next is :service(index) and destinations[index] != :staff(services[index].office) {
+    return prompt(wording.offer_fallback(choice.label, choice.key, destinations[index]))
+  }
+
+  prompt(wording.offer(choice.label, choice.key))
+}
+
+fn ending(offices: [Office], service: Service, destination: Destination) -> Ending {
+  office = offices[service.office]
+  then: Action = match destination {
+    :staff(answering) => :transfer(offices[answering].phone)
+    :voicemail(mailbox) => :voicemail(mailbox)
+    :message(_) => :hang_up
+  }
+
+  if destination == :staff(service.office) {
+    return Ending { id: office.id, say: [prompt(wording.connecting)], then }
+  }
+
+  Ending { id: office.id, say: explain_fallback(office, destination), then }
+}
+
+fn explain_fallback(office: Office, destination: Destination) -> List<Prompt> {
+  var say: List<Prompt> = [prompt(wording.office_closed)]
+  if wording.opening_hours(office.hours) is some(sentence) { say.push(prompt(sentence)) }
+  say.push(match destination {
+    :staff(_) => prompt(wording.connecting_elsewhere)
+    :voicemail(_) => prompt(wording.leave_a_message)
+    :message(text) => prompt(text)
+  })
+
+  say
+}
+
+fn prompt(text: Str) -> Prompt { Prompt { clip: codec.hex(sha256.sha256(text)[..6]), text } }
