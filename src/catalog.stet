@@ -14,6 +14,7 @@ pub data Service { label: Text, topic: Text, calls: Calls, pin: List<Key>?, offi
 
 // Each service has an office of its own. The other offices only take calls as fallbacks.
 pub data Catalog { services: List<Service>, offices: List<Office> }
+  where every service in services { service.office < offices.size }
 
 // Why no menus can be built, with a sentence for each thing that staff have to mend.
 pub data Refusal { problems: List<Text> }

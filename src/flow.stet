@@ -26,8 +26,29 @@ pub data DeadEnd { service: Size, reason: Stranded }
 
 pub spec fn Flow.keypad_menus(self) -> [plan.Menu] { @menus.map(menu => menu.choices) }
 
+// Whether the action is a transfer only if it's to an office that's open, and is a transfer to the
+// service's own office if that one is.
+pub spec fn is_routed_well(
+  action: Action,
+  service: Service,
+  offices: [Office],
+  period: Period,
+) -> Bool {
+  period.is_open.size == offices.size
+    and service.office < offices.size
+    and (if period.is_open[service.office] { action == :transfer(offices[service.office].phone) })
+    and (if action is :transfer(phone) {
+      any i, office in offices { office.phone == phone and period.is_open[i] }
+    })
+}
+
 pub fn of(catalog: Catalog, plan: Plan, period: Period, greeting: Str) -> Flow {
   claim if succeeds { result.keypad_menus() == plan.menus }
+  claim if succeeds {
+    result.services.size == catalog.services.size and every i, service in catalog.services {
+      is_routed_well(result.services[i].then, service, catalog.offices, period)
+    }
+  }
 
   var destinations = List<Destination>(), endings = List<Ending>()
   for index, service in catalog.services {

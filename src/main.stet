@@ -7,9 +7,9 @@ import io
 import system
 import ./catalog { Refusal }
 import ./catalog_csv
-import ./layout
 import ./listening { Pace, WordsPerMinute }
 import ./outline
+import ./phone_line { Settings }
 import ./plan { ChoiceLimit }
 
 // Builds a city's telephone menus from its service catalog.
@@ -17,15 +17,20 @@ data Options {
   catalog: cli.File,                       // a CSV file with a row for each service
   max_choices: ChoiceLimit = 5,            // the most choices in one menu
   words_per_minute: WordsPerMinute = 150,  // how fast the voice speaks
+  // the first words of every call
+  greeting: Greeting = "Thank you for calling. If this is an emergency, hang up and dial 9 1 1.",
 }
+
+type Greeting = Text where not it.is_blank(), "can't be blank"
 
 Options is cli.Cli { catalog as "CATALOG" }
 
 fn run(options: Options) {
   catalog = catalog_csv.parse(io.read_text(options.catalog.path()))
   pace = Pace { words_per_minute: options.words_per_minute }
-  plan = layout.design(catalog.services, options.max_choices, pace)
-  io.write_stdout(outline.report(plan, catalog.services, pace))
+  settings = Settings { limit: options.max_choices, pace, greeting: options.greeting }
+  line = phone_line.build(catalog, settings)
+  io.write_stdout(outline.report(line.plan, catalog.services, pace))
 }
 
 fn report_error(exit_code: u8, message: Str) -> u8 {

@@ -1,0 +1,86 @@
+// The whole line for a whole week, and the rules that its callers rely on.
+import ./catalog { Catalog, Office, Refusal }
+import ./flow { DeadEnd, Flow }
+import ./layout
+import ./listening { Pace }
+import ./plan { ChoiceLimit, Plan }
+import ./timetable { Timetable }
+import ./week { Minute }
+
+pub data Settings { limit: ChoiceLimit, pace: Pace, greeting: Text }
+
+// There's a flow for each of the timetable's periods.
+pub type PhoneLine {
+  pub readonly plan: Plan,
+  pub readonly timetable: Timetable,
+  pub readonly flows: List<Flow>,
+}
+
+// Whether no ending of the flow transfers a call, except to the number of an office that's open.
+spec fn rings_only_open_offices(flow: Flow, offices: [Office], minute: Minute) -> Bool {
+  every ending in flow.services {
+    if ending.then is :transfer(phone) {
+      any office in offices { office.phone == phone and office.hours.is_open(minute) }
+    }
+  }
+}
+
+// Whether every service whose office is open is transferred to that office.
+spec fn rings_every_open_office(flow: Flow, catalog: Catalog, minute: Minute) -> Bool {
+  flow.services.size == catalog.services.size and every i, service in catalog.services {
+    office = catalog.offices[service.office]
+    if office.hours.is_open(minute) { flow.services[i].then == :transfer(office.phone) }
+  }
+}
+
+pub fn build(catalog: Catalog, settings: Settings) -> PhoneLine {
+  // One set of key sequences, the plan's, reaches every service in every flow.
+  claim if succeeds {
+    every flow in result.flows {
+      plan.reaches_every_service(flow.keypad_menus(), result.plan.keys, catalog.services)
+        and plan.keeps_pins(flow.keypad_menus(), catalog.services)
+        and plan.is_short(flow.keypad_menus(), settings.limit)
+    }
+  }
+
+  claim if succeeds {
+    timetable.fills_week_until(result.timetable.slots, week.minutes_per_week)
+  }
+
+  claim if succeeds {
+    every slot in result.timetable.slots {
+      slot.period < result.flows.size and every minute: Minute {
+        if slot.start <= minute < slot.end {
+          rings_only_open_offices(result.flows[slot.period], catalog.offices, minute)
+            and rings_every_open_office(result.flows[slot.period], catalog, minute)
+        }
+      }
+    }
+  }
+
+  menus = layout.design(catalog.services, settings.limit, settings.pace)
+  times = timetable.of(catalog.offices)
+  var flows = List<Flow>()
+  for index, period in times.periods {
+    flows.push(flow.of(catalog, menus, period, settings.greeting) catch dead_end {
+      fail explain(dead_end, catalog, times, index)
+    })
+  }
+
+  PhoneLine { plan: menus, timetable: times, flows }
+}
+
+fn explain(dead_end: DeadEnd, catalog: Catalog, times: Timetable, period: Size) -> Refusal {
+  slot = times.slots.first_where(slot => slot.period == period) else panic("a period has a slot")
+  why = match dead_end.reason {
+    :no_fallback(office) => "\"{catalog.offices[office].id}\" is closed and has no fallback"
+    :circle => "its fallbacks go in a circle of closed offices"
+  }
+
+  label = catalog.services[dead_end.service].label
+  Refusal {
+    problems: [
+      "a call about \"{label}\" on {week.minute_text(slot.start)} has nowhere to go: {why}",
+    ],
+  }
+}
