@@ -1,5 +1,6 @@
 // What the phone system does during one period of the week.
 import codec
+import json { Json }
 import sha256
 import ./catalog { Catalog, Office, Service }
 import ./plan { Choice, Plan }
@@ -20,6 +21,8 @@ pub data Ending { id: Text, say: List<Prompt>, then: Action }
 
 // A call begins with the greeting and the first menu. `services` is in the catalog's order.
 pub data Flow { greeting: List<Prompt>, menus: List<SpokenMenu>, services: List<Ending> }
+
+pub Flow is Json
 
 // A service whose callers would be left with nothing.
 pub data DeadEnd { service: Size, reason: Stranded }

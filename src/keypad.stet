@@ -1,4 +1,5 @@
 // The keys that a menu can use, in the order in which it reads them out.
+import json { Json }
 
 pub table Key | symbol: Str {
   one         | "1"
@@ -12,6 +13,10 @@ pub table Key | symbol: Str {
   nine        | "9"
   zero        | "0"
   pound       | "#"
+}
+
+pub Key is Json {
+  fn written_as(self) -> Text { @symbol }
 }
 
 // Reads a key sequence such as "2 1", "2-1" or "21".

@@ -1,7 +1,7 @@
-// phone-menus CATALOG
+// phone-menus CATALOG [--out FOLDER]
 //
 // Exits with 1 if no menus can be built from the catalog, and with 2 for a wrong option or a file
-// that can't be read.
+// that can't be read or written.
 import cli
 import io
 import system
@@ -9,12 +9,14 @@ import ./catalog { Refusal }
 import ./catalog_csv
 import ./listening { Pace, WordsPerMinute }
 import ./outline
+import ./output_folder
 import ./phone_line { Settings }
 import ./plan { ChoiceLimit }
 
 // Builds a city's telephone menus from its service catalog.
 data Options {
   catalog: cli.File,                       // a CSV file with a row for each service
+  out: cli.File?,                          // the folder to write, in place of an earlier run's
   max_choices: ChoiceLimit = 5,            // the most choices in one menu
   words_per_minute: WordsPerMinute = 150,  // how fast the voice speaks
   // the first words of every call
@@ -23,13 +25,21 @@ data Options {
 
 type Greeting = Text where not it.is_blank(), "can't be blank"
 
-Options is cli.Cli { catalog as "CATALOG" }
+Options is cli.Cli { catalog as "CATALOG", out as "--out FOLDER" }
+
+data WriteFailed { reason: Text }
 
 fn run(options: Options) {
   catalog = catalog_csv.parse(io.read_text(options.catalog.path()))
   pace = Pace { words_per_minute: options.words_per_minute }
   settings = Settings { limit: options.max_choices, pace, greeting: options.greeting }
   line = phone_line.build(catalog, settings)
+  if options.out is some(out) {
+    output_folder.save(out.path(), output_folder.files(line)) catch e {
+      fail WriteFailed { reason: "can't write {out.text()}: {e}" }
+    }
+  }
+
   io.write_stdout(outline.report(line.plan, catalog.services, pace))
 }
 
@@ -45,6 +55,7 @@ fn main() -> u8 {
         for problem in refusal.problems { _ = report_error(1, problem) }
         return 1
       }
+      WriteFailed(e) => return report_error(2, e.reason)
       io.Error(e) => return report_error(2, "{e}")
     }
   }

@@ -1,5 +1,8 @@
 // These tests run the real main on a simulated machine.
-import server/scenarios { CommandResult, run_command, write_file }
+import json
+import server/scenarios {
+  CommandResult, check_all_or_nothing, check_concurrent, read_file, run_command, write_file,
+}
 
 const town = """
   id,topic,label,calls,phone,hours,fallback,pin
@@ -51,5 +54,71 @@ test "a missing file or a wrong option exits with 2" with scenarios {
     expect run_command("town.csv --max-choices 1").exit_code == 2
     expect run_command("town.csv --max-choices 10").exit_code == 2
     expect run_command("town.csv --words-per-minute 0").exit_code == 2
+  })
+}
+
+fn read_json(path: Str) -> json.Doc { json.parse(read_file(path) else panic("no {path}")) }
+
+test "the schedule names a flow file for each time of the week" with scenarios {
+  with_town(() => {
+    expect run_command("town.csv --out line").exit_code == 0
+    schedule = read_json("line/schedule.json")
+    expect schedule.root().item(2).json()
+      == `{"day":"monday","from":"17:00","until":"23:00","flow":"flows/period-03.json"}`
+
+    evening = read_json("line/flows/period-03.json")
+    expect evening.at("menus").item(0).at("choices").item(0).json()
+      == `{"key":"1","label":"streets","next":{"menu":1}}`
+    expect evening.at("services").items().map(service => service.at("then").json())
+      == [`{"transfer":"555-0199"}`, `{"voicemail":"7102"}`, `"hang_up"`, `{"voicemail":"7100"}`]
+  })
+}
+
+fn write_town_with_no_night_crew() {
+  write_file("cut.csv", town.replace("Mon-Fri 5pm-11pm", "closed"))
+}
+
+test "a later run leaves no stale flow, and a refused one changes nothing" with scenarios {
+  with_town(() => {
+    expect run_command("town.csv --out line").exit_code == 0
+    before = read_file("line/schedule.json")
+    write_file("bad.csv", town.replace("voicemail 7199", ""))
+    expect run_command("bad.csv --out line").exit_code == 1
+    expect read_file("line/schedule.json") == before
+
+    write_town_with_no_night_crew()
+    expect run_command("cut.csv --out line").exit_code == 0
+    expect read_file("line/flows/period-02.json") is not none
+    expect read_file("line/flows/period-03.json") is none
+  })
+}
+
+test "a folder that holds someone's file is left alone" with scenarios {
+  with_town(() => {
+    expect run_command("town.csv --out line").exit_code == 0
+    name = each("greeting.wav", "flows/period-01.json.bak")
+    write_file("line/{name}", "mine")
+    result = run_command("town.csv --out line")
+    expect result.exit_code == 2 and result.stderr.contains(name)
+    expect read_file("line/{name}") == "mine"
+
+    write_file("other/schedule.json", "mine")
+    expect run_command("town.csv --out other").exit_code == 2
+    expect read_file("other/schedule.json") == "mine"
+  })
+}
+
+test "whatever fails, the folder is all old or all new" with scenarios {
+  with_town(() => {
+    expect run_command("town.csv --out line").exit_code == 0
+    write_town_with_no_night_crew()
+    check_all_or_nothing("cut.csv --out line")
+  })
+}
+
+test "two runs at once don't mix their files" with scenarios {
+  with_town(() => {
+    write_town_with_no_night_crew()
+    check_concurrent("town.csv --out line", "cut.csv --out line", busy: ["busy"])
   })
 }

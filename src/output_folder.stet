@@ -1,0 +1,62 @@
+// Writes all of a run's files together. A new schedule beside old flows could ring a closed office,
+// so the folder is replaced as a whole.
+import file_trees
+import io
+import system
+import ./flow_files
+import ./phone_line { PhoneLine }
+
+pub data File { name: Text, contents: Text }
+
+pub data ForeignEntry { name: Text }
+
+pub ForeignEntry is Shown {
+  fn text(self) -> LogLine { "it holds {@name}, which would be lost" }
+}
+
+pub fn files(line: PhoneLine) -> List<File> {
+  var all: List<File> = [
+    File { name: flow_files.schedule_name, contents: flow_files.schedule_json(line.timetable) },
+  ]
+  for period, flow in line.flows {
+    all.push(File { name: flow_files.flow_name(period), contents: flow_files.flow_json(flow) })
+  }
+
+  all
+}
+
+pub fn save(folder: Path, new_files: [File]) {
+  if find_foreign_entry(folder) is some(name) { fail ForeignEntry { name } }
+
+  options = system.TreeOptions {
+    max_total_bytes: Size.largest(),
+    mode: 0o666,
+    replace_target: true,
+  }
+
+  file_trees.save_tree_with(folder, options, tree => {
+    tree.add_folder(flow_files.folder_name)
+    for file in new_files { tree.add_file(file.name, fill: add => add(file.contents)) }
+  })
+}
+
+// Returns something in the folder that isn't from an earlier run.
+fn find_foreign_entry(folder: Path) -> Text? {
+  entries = io.walk(
+    folder,
+    below => below == flow_files.folder_name,
+  ) catch io.Error { reason: :missing, .. } {
+    return none
+  }
+
+  // Someone else's folder could have a schedule.json too.
+  is_earlier_run = entries.any(entry => entry.name == flow_files.flow_name(0))
+  entries.first_where(entry => not (is_earlier_run and is_ours(entry)))?.name
+}
+
+fn is_ours(entry: io.WalkEntry) -> Bool {
+  if entry.name == flow_files.folder_name { return entry.stat.kind == :folder }
+
+  entry.stat.kind == :file
+    and (entry.name == flow_files.schedule_name or flow_files.is_flow_name(entry.name))
+}
