@@ -74,6 +74,29 @@ test "the schedule names a flow file for each time of the week" with scenarios {
   })
 }
 
+test "the script has each clip that a flow plays, once, and no other" with scenarios {
+  with_town(() => {
+    expect run_command("town.csv --out line --greeting Hello.").exit_code == 0
+    var played = Set<Text>()
+    for period in 1..=3 {
+      flow = read_json("line/flows/period-0{period}.json")
+      var prompts = flow.at("greeting").items().list()
+      for part in flow.at("menus").items().list() + flow.at("services").items().list() {
+        prompts.extend(part.at("say").items().list())
+      }
+
+      for prompt in prompts {
+        _ = played.add("{prompt.at("clip").text()}  {prompt.at("text").text()}")
+      }
+    }
+
+    script = read_file("line/script.txt") else ""
+    clips = script.lines().filter(line => line.contains("  ")).map(line => "{line}")
+    expect clips.sorted() == played.keys().sorted()
+    expect clips[0].ends_with("  Hello.") and script.contains("these {played.size} lines")
+  })
+}
+
 fn write_town_with_no_night_crew() {
   write_file("cut.csv", town.replace("Mon-Fri 5pm-11pm", "closed"))
 }

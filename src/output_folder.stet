@@ -5,6 +5,9 @@ import io
 import system
 import ./flow_files
 import ./phone_line { PhoneLine }
+import ./voice_script
+
+const fixed_names = [flow_files.schedule_name, voice_script.file_name]
 
 pub data File { name: Text, contents: Text }
 
@@ -17,6 +20,7 @@ pub ForeignEntry is Shown {
 pub fn files(line: PhoneLine) -> List<File> {
   var all: List<File> = [
     File { name: flow_files.schedule_name, contents: flow_files.schedule_json(line.timetable) },
+    File { name: voice_script.file_name, contents: voice_script.text(line.flows) },
   ]
   for period, flow in line.flows {
     all.push(File { name: flow_files.flow_name(period), contents: flow_files.flow_json(flow) })
@@ -57,6 +61,5 @@ fn find_foreign_entry(folder: Path) -> Text? {
 fn is_ours(entry: io.WalkEntry) -> Bool {
   if entry.name == flow_files.folder_name { return entry.stat.kind == :folder }
 
-  entry.stat.kind == :file
-    and (entry.name == flow_files.schedule_name or flow_files.is_flow_name(entry.name))
+  entry.stat.kind == :file and (fixed_names.has(entry.name) or flow_files.is_flow_name(entry.name))
 }
