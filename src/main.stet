@@ -35,7 +35,7 @@ fn run(options: Options) {
   settings = Settings { limit: options.max_choices, pace, greeting: options.greeting }
   line = phone_line.build(catalog, settings)
   if options.out is some(out) {
-    output_folder.save(out.path(), output_folder.files(line)) catch e {
+    output_folder.save(out.path(), output_folder.files(catalog, line)) catch e {
       fail WriteFailed { reason: "can't write {out.text()}: {e}" }
     }
   }

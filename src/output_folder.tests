@@ -128,7 +128,7 @@ test "every call ends as the catalog says, by the same keys all week" (
 
   expect not has_dead_end
 
-  written = files(line)
+  written = files(catalog, line)
   schedule = read(written, "schedule.json")
   var hour = 0, first_keys = Map<Text, Text>(), calls_by_flow = Map<Text, Map<Text, Call>>()
   for entry in schedule.root().items() {

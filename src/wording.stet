@@ -28,11 +28,13 @@ pub const connecting = "Please hold while we connect you."
 pub const connecting_elsewhere = "Please hold while we connect you to someone who can help."
 pub const leave_a_message = "Please leave your name, number and message after the tone."
 
-// Returns none for an office that never opens.
-pub fn opening_hours(hours: Hours) -> Text? {
+// These two return none for an office that never opens.
+pub fn opening_hours(hours: Hours) -> Text? { "It's open {try hours_words(hours)}." }
+
+pub fn hours_words(hours: Hours) -> Text? {
   if hours.clauses.is_empty() { return none }
 
-  "It's open {hours.clauses.map(clause => clause_words(clause)).join(", and ")}."
+  hours.clauses.map(clause => clause_words(clause)).join(", and ")
 }
 
 fn clause_words(clause: Clause) -> Text {

@@ -1,0 +1,126 @@
+// The chart for operators: one page to print, with every service's keys, number, hours and
+// fallback.
+import markup
+import unicode
+import ./catalog { Catalog, Office }
+import ./keypad
+import ./outline { Line }
+import ./phone_line { PhoneLine }
+import ./timetable { Timetable }
+import ./week { Day }
+import ./wording
+
+pub const file_name = "chart.html"
+
+const style: Html = embed "chart_style.html"
+
+pub fn html(catalog: Catalog, line: PhoneLine) -> Html {
+  lines = outline.lines(line.plan)
+  """
+    <!doctype html>
+    <html lang="en">
+    <meta charset="utf-8">
+    <title>Phone menu chart</title>
+    {style}
+    <h1>Phone menu chart</h1>
+    <p>The keys are the same by day and night. The # key goes on to more options.</p>
+    <h2>Menus</h2>
+    <table>
+    <thead><tr><th>Keys</th><th>Choice</th><th>Phone</th><th>Open</th><th>When closed</th></tr></thead>
+    {lines.map(each_line => menu_row(each_line, catalog))}</table>
+    {fallback_offices(catalog)}<h2>Services from A to Z</h2>
+    <ul class="index">
+    {index(lines)}</ul>
+    <h2>Call flows through the week</h2>
+    <table>
+    <thead><tr><th>Period</th><th>When</th><th>Offices open</th></tr></thead>
+    {period_rows(catalog, line.timetable)}</table>
+    </html>
+
+    """
+}
+
+fn menu_row(line: Line, catalog: Catalog) -> Html {
+  keys: Html = "<td class='keys'>{keypad.written(line.keys)}</td>"
+  service =
+    line.service else return "<tr class='topic'>{keys}<td colspan='4'>{line.label}</td></tr>\n"
+
+  office = catalog.offices[catalog.services[service].office]
+  place = if line.is_in_topic { "inside" } else { "main" }
+  "<tr>{keys}<td class='{place}'>{line.label}</td>{office_cells(office, catalog)}</tr>\n"
+}
+
+fn office_cells(office: Office, catalog: Catalog) -> Html {
+  fallback = match office.fallback {
+    none => ""
+    some(:message(text)) => "Message: {text}"
+    some(:voicemail(mailbox)) => "Voicemail {mailbox}"
+    some(:transfer(other)) => "Handled as for {catalog.offices[other].label}"
+  }
+
+  hours = wording.hours_words(office.hours) else "never"
+  "<td class='number'>{office.phone}</td><td>{hours}</td><td>{fallback}</td>"
+}
+
+fn fallback_offices(catalog: Catalog) -> Html {
+  in_menus = Set.of(catalog.services.map(service => service.office))
+  var rows = List<Html>()
+  for position, office in catalog.offices {
+    if in_menus.has(position) { continue }
+    rows.push("<tr><td>{office.label}</td>{office_cells(office, catalog)}</tr>\n")
+  }
+
+  if rows.is_empty() { return "" }
+
+  """
+    <h2>Offices that only take fallback calls</h2>
+    <table>
+    <thead><tr><th>Office</th><th>Phone</th><th>Open</th><th>When closed</th></tr></thead>
+    {rows}</table>
+
+    """
+}
+
+fn index(lines: [Line]) -> List<Html> {
+  var items = List<Html>()
+  for line in lines
+      .filter(line => line.service is not none)
+      .sorted_by(line => sort_key(line.label)) {
+    items.push("<li>{line.label} <span class='keys'>{keypad.written(line.keys)}</span></li>\n")
+  }
+
+  items
+}
+
+// An operator looks for "a towed car" under T.
+fn sort_key(label: Str) -> Text {
+  lower = unicode.lower(label)
+  if lower.cut(' ') is ("a" | "an" | "the" | "your", some(rest)) { rest } else { lower }
+}
+
+fn period_rows(catalog: Catalog, timetable: Timetable) -> List<Html> {
+  var rows = List<Html>()
+  for position, period in timetable.periods {
+    open = catalog.services.count(service => period.is_open[service.office])
+    count = "for {open} of {catalog.services.size.with_noun("service")}"
+    rows.push(
+      "<tr><td>{position + 1}</td><td>{times_of(timetable, position)}</td><td>{count}</td></tr>\n"
+    )
+  }
+
+  rows
+}
+
+// Lists a period's times, with the days that have the same ones together.
+fn times_of(timetable: Timetable, period: Size) -> Text {
+  var days_by_times = Map<Text, List<Text>>()
+  for day in Day.all {
+    slots = timetable.slots.filter(slot => slot.period == period and slot.day() == day)
+    if slots.is_empty() { continue }
+
+    times = slots.map(slot => "{slot.start_text()}-{slot.end_text()}").join(" and ")
+    days_by_times.get_or_insert(times, []).push(day.short)
+  }
+
+  days_by_times.map((times, days) => "{days.join(", ")} {times}").join("; ")
+}
