@@ -40,6 +40,10 @@ fn run(options: Options) {
     }
   }
 
+  for warning in outline.warnings(line.plan, catalog.services) {
+    io.print_error("phone-menus: warning: {warning}")
+  }
+
   io.write_stdout(outline.report(line.plan, catalog.services, pace))
 }
 

@@ -36,6 +36,17 @@ test "the menus are printed with each service's wait" with scenarios {
   })
 }
 
+test "a pin that hides a service behind its topic is kept, with a warning" with scenarios {
+  with_town(() => {
+    write_file("pins.csv", town.replace("night,\n", "night,1 1\n").replace("7102,", "7102,2"))
+    result = run_command("pins.csv")
+    expect result.exit_code == 0 and result.stdout.contains("\n2     a hole in the road")
+    expect result.stderr
+      == "phone-menus: warning: the pins put \"a hole in the road\" after "
+        + "\"streets\", where its callers may look for it\n"
+  })
+}
+
 test "a wrong catalog exits with 1, and lists its problems" with scenarios {
   with_town(() => {
     write_file("bad.csv", town.replace("555-0101", "soon").replace("an operator", ""))

@@ -28,6 +28,27 @@ fn add_lines(edit found: List<Line>, plan: Plan, menu: Size, path: [Key]) {
   }
 }
 
+// Returns a sentence for each service that's read out after its own topic, which only pins can
+// cause.
+pub fn warnings(plan: Plan, services: [Service]) -> List<Text> {
+  var topics_heard = Set<Text>(), found = List<Text>()
+  for line in lines(plan) {
+    service = line.service else {
+      _ = topics_heard.add(line.label)
+      continue
+    }
+
+    topic = services[service].topic
+    if not line.is_in_topic and topics_heard.has(topic) {
+      found.push(
+        "the pins put \"{line.label}\" after \"{topic}\", where its callers may look for it"
+      )
+    }
+  }
+
+  found
+}
+
 // What the command prints: the menus, and how long callers wait.
 pub fn report(plan: Plan, services: [Service], pace: Pace) -> Text {
   var rows: List<List<Text>> = [["Keys", "Choice", "Calls", "Wait"]]
