@@ -1,5 +1,5 @@
 // An office's weekly hours, as staff write them: "Mon-Fri 8am-5pm; Sat 09:00-12:00".
-import ./week { Day, Minute, TimeOfDay, minutes_per_day }
+import ./week { Day, Minute, TimeOfDay, minutes_per_day, minutes_per_week }
 
 // The office is open from `opens` until just before `closes`. If `closes` is the earlier time, it's
 // on the next day.
@@ -21,6 +21,12 @@ pub fn Hours.is_open(self, minute: Minute) -> Bool {
 }
 
 fn Shift.covers(self, starts_on: Day, minute: Minute) -> Bool {
+  // Counting round the week from the shift's start, the minute comes before the shift has run out.
+  spec since_start =
+    (minute - Int(starts_on) * minutes_per_day - @opens).floor_mod(minutes_per_week)
+  spec length = @closes - @opens + if @closes < @opens { minutes_per_day } else { 0 }
+  claim result == (since_start < length)
+
   today = Day.of(minute)
   time = minute % minutes_per_day
   if @opens <= @closes { return today == starts_on and @opens <= time < @closes }
