@@ -3,6 +3,13 @@
 set -eu
 
 cp "$(dirname "$0")/../examples/city.csv" .
-"$PROGRAM" city.csv > report
-grep -q '^60 services in ' report
+"$PROGRAM" city.csv --out line > report
+grep -q '^60 services in 19 menus. The average wait is 18.7 s.$' report
 grep -q '^0  *an operator' report
+test "$(ls line | tr '\n' ' ')" = 'chart.html flows schedule.json script.txt '
+test "$(ls line/flows | wc -l)" -eq 6
+
+# A second run replaces the folder, with the very same files.
+cp -R line first
+"$PROGRAM" city.csv --out line > /dev/null
+diff -r first line
