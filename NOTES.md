@@ -17,3 +17,21 @@
 5. I'm never transferred to a closed office, and an open office always takes its own calls.
 6. At every minute of the week, exactly one call flow answers the line.
 7. A run that fails leaves the last good files as they were, and no run removes a file of mine.
+
+## Other rules
+- Menus have two levels, the main menu and the topics, so a pin has at most two digits.
+- Choices are read in the order 1 to 9, 0, pound. Pound counts as a choice, and only a pin uses 0.
+- A service is offered in one place. On the main menu it's read before its own topic, even if that
+  lengthens the wait. If the pins don't allow that, they win, with a warning.
+- A topic has no menu of just one service, unless a pin asks for it.
+- Pins that clash, or that fill a menu which needs another choice, are refused.
+- No key goes back or repeats a menu. What follows silence or a wrong key is up to the phone system.
+- Ids, labels and topics are compared without regard to case. Two services can't share a label, and a
+  label can't be a topic's name, unless it's that topic's only service.
+- Hours that could be misread, such as `9:00-5:00` and `09:00-05:00`, are refused. An office is closed
+  at its closing minute. Times are on the city's own clock.
+- A catalog is refused if, at some minute, a call's fallbacks run out or go in a circle. So is one with
+  a `(fallback only)` row that no fallback names.
+- A call volume is a whole number from 0 to a billion.
+- An output folder that holds any file but this program's is refused, so keep recordings elsewhere.
+  Edits to the program's own files are lost at the next run.
