@@ -40,7 +40,10 @@ pub fn of(offices: [Office]) -> Timetable {
 
   var periods = List<Period>(), slots = List<Slot>()
   for minute in 0..minutes_per_week {
+    // The slots cover the minutes so far, and are right about each of them.
     invariant fills_week_until(slots, minute)
+
+    // Adding a period keeps the earlier ones in place.
     invariant follows_hours(slots, periods, offices)
 
     period = find_or_add(edit periods, period_at(offices, minute))
