@@ -1,4 +1,5 @@
 import ./catalog { Calls, Refusal }
+import ./pin_model { Place, Wish, can_keep_pins, pinned_steps, steps }
 
 const pace = Pace { words_per_minute: 150 }
 
@@ -95,9 +96,12 @@ test "each service is offered once, and only under its own topic" (
   limit: ChoiceLimit,
 ) {
   services = services_of(drawing)
-  menus = design(services, limit, pace).menus
-  var topic_of_menu = List<Text?>.filled(menus.size, none), offered = List<Int>()
-  for index, menu in menus {
+  expect_one_offer_each(design(services, limit, pace), services)
+}
+
+fn expect_one_offer_each(plan: Plan, services: [Service]) {
+  var topic_of_menu = List<Text?>.filled(plan.menus.size, none), offered = List<Int>()
+  for index, menu in plan.menus {
     for choice in menu {
       match choice.next {
         :menu(next) if choice.key == :pound => topic_of_menu[next] = topic_of_menu[index]
@@ -131,3 +135,73 @@ test "without pins, no shortcut is read out after its topic" (
 }
 
 fn digits_in(keys: [Key]) -> Int { keys.count(key => key != :pound) }
+
+type FewTopics = Int where 0 <= it <= 3
+data Wishful { topic: FewTopics, words: Words, calls: u8, wish: Wish }
+type Wishes = List<Wishful> where 1 <= it.size <= 16
+
+// Staff add their pins one at a time, and take back any that's refused. That reaches crowded menus,
+// where a list of random pins would nearly always clash.
+test "pins that staff choose are kept, unless no menus could keep them" (
+  wishes: Wishes,
+  topic_places: [Place; 4],
+  limit: ChoiceLimit,
+) {
+  var services = List.filled_by(wishes.size, i => {
+    service("s{i} ".repeat(wishes[i].words), "t{wishes[i].topic}", wishes[i].calls)
+  })
+
+  for i, drawn in wishes {
+    services[i].pin = drawn.wish.pin(topic_places[drawn.topic]) else continue
+    if can_keep_pins(services, limit) {
+      expect_sound_menus(services, limit)
+    } else {
+      expect design(services, limit, pace) fails Refusal(e) and not e.problems.is_empty()
+      services[i].pin = none
+    }
+  }
+}
+
+// Random pins seldom fill a long page, so this fills one at every limit, with key 0 among the pins.
+test "pins may fill a last page, but not go over it" {
+  limit = ChoiceLimit.of(each(2..=9)) else panic("that's the type's range")
+  before = each("", "#", "5", "# 0 #")
+  pinned = each(limit - 1..=limit + 1)
+  unpinned = each(0, 1, limit - 1, limit)
+  services = List.filled_by(pinned, i => service("p{i}", "t", 1, "{before} {i}"))
+    + List.filled_by(unpinned, i => service("u{i}", "t{i}".trim_suffix("0"), 2))
+
+  is_main_menu_full = (before == "" and unpinned > 0) or (before == "#" and unpinned == limit)
+  if pinned > limit or (pinned == limit and is_main_menu_full) {
+    expect not can_keep_pins(services, limit)
+    expect design(services, limit, pace) fails Refusal(e)
+      and e.problems[0].starts_with("the pins leave no room")
+  } else {
+    expect can_keep_pins(services, limit)
+    expect_sound_menus(services, limit)
+  }
+}
+
+fn expect_sound_menus(services: [Service], limit: ChoiceLimit) {
+  plan = design(services, limit, pace)
+  expect plan.menus.all(menu => menu.size <= limit)
+  expect_one_offer_each(plan, services)
+
+  routes = plan.keys.map(keys => steps(keys))
+  for i, offered in services {
+    if offered.pin is some(pin) {
+      expect plan.keys[i] == pin
+      continue
+    }
+
+    // Only a pin uses 0, or makes a menu of one service.
+    expect 1 <= routes[i].size <= 2
+    for level, step in routes[i] {
+      path = routes[i][..level + 1]
+      is_pinned = services.any(other => pinned_steps(other).first_items(level + 1) == path)
+      expect is_pinned or not step.has(:zero)
+    }
+
+    expect routes[i].size == 1 or routes.count(route => route[0] == routes[i][0]) > 1
+  }
+}
