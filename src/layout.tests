@@ -1,4 +1,7 @@
+import random
+import ./best_layout { Score, best_score }
 import ./catalog { Calls, Refusal }
+import ./listening
 import ./pin_model { Place, Wish, can_keep_pins, pinned_steps, steps }
 
 const pace = Pace { words_per_minute: 150 }
@@ -136,6 +139,8 @@ test "without pins, no shortcut is read out after its topic" (
 
 fn digits_in(keys: [Key]) -> Int { keys.count(key => key != :pound) }
 
+fn label_of(position: Int, words: Int) -> Text { "s{position}" + " word".repeat(words - 1) }
+
 type FewTopics = Int where 0 <= it <= 3
 data Wishful { topic: FewTopics, words: Words, calls: u8, wish: Wish }
 type Wishes = List<Wishful> where 1 <= it.size <= 16
@@ -148,7 +153,7 @@ test "pins that staff choose are kept, unless no menus could keep them" (
   limit: ChoiceLimit,
 ) {
   var services = List.filled_by(wishes.size, i => {
-    service("s{i} ".repeat(wishes[i].words), "t{wishes[i].topic}", wishes[i].calls)
+    service(label_of(i, wishes[i].words), "t{wishes[i].topic}", wishes[i].calls)
   })
 
   for i, drawn in wishes {
@@ -204,4 +209,74 @@ fn expect_sound_menus(services: [Service], limit: ChoiceLimit) {
 
     expect routes[i].size == 1 or routes.count(route => route[0] == routes[i][0]) > 1
   }
+}
+
+// The services that are on the main menu, but are read out after their own topic.
+fn hidden_services(plan: Plan, services: [Service]) -> List<Int> {
+  List.filled_by(services.size, i => i).filter(i => {
+    digits_in(plan.keys[i]) == 1
+      and topic_step(plan, services, services[i].topic) is some(topic)
+      and is_read_before(topic, plan.keys[i])
+  })
+}
+
+// Returns none if the topic has no menu.
+fn topic_step(plan: Plan, services: [Service], topic: Str) -> List<Key>? {
+  for i, member in services {
+    if member.topic == topic and steps(plan.keys[i]) is [step, _] { return step }
+  }
+
+  none
+}
+
+fn is_read_before(a: [Key], b: [Key]) -> Bool { a.map(key => Int(key)) < b.map(key => Int(key)) }
+
+fn score_of(services: [Service], limit: ChoiceLimit) -> Score {
+  plan = design(services, limit, pace)
+  waits = List.filled_by(services.size, i => services[i].calls * listening.wait(plan, i, pace))
+  (hidden_services(plan, services).size, waits.sum())
+}
+
+// Five to eight services in up to three topics, with a few of them far more common than the rest.
+fn sample_catalog(edit rng: random.Rng) -> List<Service> {
+  var services = List<Service>()
+  for i in 0..rng.between(5, 8) {
+    label = label_of(i, 1 + rng.below(5))
+    topic = "t{rng.below(3)}"
+    services.push(service(label, topic, 10_000 / (1 + rng.below(40))))
+  }
+
+  services
+}
+
+// For each of 200 catalogs, returns the percentage by which the wait is above the best layout's.
+fn excess_waits(has_pins: Bool) -> List<F64> {
+  var rng = random.new(1), excesses = List<F64>()
+  while excesses.size < 200 {
+    var services = sample_catalog(edit rng)
+    limit = ChoiceLimit.of(2 + rng.below(4)) else panic("that's in range")
+    if has_pins {
+      services[0].pin = [Key.all[rng.below(10)]]
+      services[1].pin = [Key.all[rng.below(10)], Key.all[rng.below(10)]]
+      if not can_keep_pins(services, limit) { continue }
+    }
+
+    (fewest_hidden, least_wait) = best_score(services, limit) else panic("the pins can be kept")
+    (hidden, wait) = score_of(services, limit)
+    expect hidden == fewest_hidden and wait >= least_wait
+    excesses.push(100.0 * F64(wait - least_wait) / F64(least_wait))
+  }
+
+  excesses
+}
+
+// The search is a heuristic, so these bounds are what it achieves today, rounded up. Tighten them
+// when it gets better.
+test "the wait stays close to that of the best layout" {
+  set_time_limit(120s)
+  (has_pins, misses, average, worst) = each((false, 42, 0.8, 16.0), (true, 12, 0.6, 22.0))
+  excesses = excess_waits(has_pins)
+  expect excesses.count(excess => excess > 0.0) <= misses
+  expect excesses.sum() / F64(excesses.size) <= average
+  expect excesses.all(excess => excess <= worst)
 }
