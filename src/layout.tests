@@ -69,6 +69,25 @@ test "pins that fill the main menu are refused" {
       == ["the pins leave no room in the main menu: remove one, or allow more than 2 choices"]
 }
 
+test "one topic's shortcut isn't hidden so that another topic can keep its menu" {
+  services = [
+    service("a", "streets", 1, "# 1 2"),
+    service("b", "streets", 0),
+    service("c", "streets", 0, "1"),
+    service("d", "trash", 0),
+    service("e", "trash", 0),
+    service("f", "trash", 0, "# # 2"),
+  ]
+  expect keys_of(services, 2) == ["# 1 2", "# 1 1", "1", "# # # 1", "# # # 2", "# # 2"]
+}
+
+test "a service that's crowded out of its topic is read before it, however rare it is" {
+  var services = List.filled_by(10, i => service("s{i}", "t{i}", 100))
+  for key in 1..=3 { services.push(service("p{key}", "streets", 100, "2 {key}")) }
+  services.push(service("snow", "streets", 0))
+  expect keys_of(services, 3).last() == "1"
+}
+
 type TopicNumber = Int where 0 <= it <= 5
 type Words = Int where 1 <= it <= 6
 data Drawn { topic: TopicNumber, words: Words, calls: u16, later_calls: u16, is_pinned: Bool }
@@ -145,6 +164,12 @@ type FewTopics = Int where 0 <= it <= 3
 data Wishful { topic: FewTopics, words: Words, calls: u8, wish: Wish }
 type Wishes = List<Wishful> where 1 <= it.size <= 16
 
+fn without_pins(wishes: [Wishful]) -> List<Service> {
+  List.filled_by(wishes.size, i => {
+    service(label_of(i, wishes[i].words), "t{wishes[i].topic}", wishes[i].calls)
+  })
+}
+
 // Staff add their pins one at a time, and take back any that's refused. That reaches crowded menus,
 // where a list of random pins would nearly always clash.
 test "pins that staff choose are kept, unless no menus could keep them" (
@@ -152,10 +177,7 @@ test "pins that staff choose are kept, unless no menus could keep them" (
   topic_places: [Place; 4],
   limit: ChoiceLimit,
 ) {
-  var services = List.filled_by(wishes.size, i => {
-    service(label_of(i, wishes[i].words), "t{wishes[i].topic}", wishes[i].calls)
-  })
-
+  var services = without_pins(wishes)
   for i, drawn in wishes {
     services[i].pin = drawn.wish.pin(topic_places[drawn.topic]) else continue
     if can_keep_pins(services, limit) {
@@ -279,4 +301,22 @@ test "the wait stays close to that of the best layout" {
   expect excesses.count(excess => excess > 0.0) <= misses
   expect excesses.sum() / F64(excesses.size) <= average
   expect excesses.all(excess => excess <= worst)
+}
+
+type FewWishes = List<Wishful> where 1 <= it.size <= 7
+
+test "no layout hides fewer services behind their topics" (
+  wishes: FewWishes,
+  topic_places: [Place; 4],
+  limit: ChoiceLimit,
+) {
+  var services = without_pins(wishes)
+  for i, drawn in wishes {
+    services[i].pin = drawn.wish.pin(topic_places[drawn.topic])
+    if not can_keep_pins(services, limit) { services[i].pin = none }
+  }
+
+  best = best_score(services, limit) else panic("the pins can be kept")
+  found = score_of(services, limit)
+  expect found.0 == best.0 and found.1 >= best.1
 }

@@ -44,9 +44,12 @@ pub fn Pager.draft(self, items: [Item]) -> List<Seat>? {
   }
 
   waiting.sort_with((a, b) => is_more_urgent(items[a], items[b]))
+  spots = try @spots(items)
+  reserved = reserve_spots(items, spots, pinned, waiting)
   var seats = List<Seat>()
-  for spot in try @spots(items) {
-    item = pinned.get(spot) else waiting.remove(next_to_seat(items, waiting, unseated_services))
+  for spot in spots {
+    item = pinned.get(spot)
+      else waiting.remove(next_to_seat(items, waiting, unseated_services, reserved.get(spot)))
     if items[item].topic is some(topic) { unseated_services[topic] -= 1 }
     seats.push(Seat { item, spot })
   }
@@ -54,9 +57,36 @@ pub fn Pager.draft(self, items: [Item]) -> List<Seat>? {
   seats
 }
 
+// A pinned topic can't wait for its services, so this reserves the last free spots before it for
+// them. A service that's urgent enough to be seated earlier doesn't use its spot.
+fn reserve_spots(
+  items: [Item],
+  spots: [Spot],
+  pinned: Map<Spot, Size>,
+  waiting: [Size],
+) -> Map<Spot, Size> {
+  var reserved = Map<Spot, Size>(), services = List<Size>()
+  for spot in reverse spots {
+    if pinned.get(spot) is some(item) {
+      services.append(waiting.filter(other => items[other].topic == item))
+    } else if services.pop() is some(service) {
+      reserved[spot] = service
+    }
+  }
+
+  reserved
+}
+
 // Returns a position in `waiting`. When a topic's turn comes, its services go first. If one of
 // those is pinned further on, the topic lets other items pass.
-fn next_to_seat(items: [Item], waiting: [Size], unseated_services: [Int]) -> Size {
+fn next_to_seat(
+  items: [Item],
+  waiting: [Size],
+  unseated_services: [Int],
+  reserved_for: Size?,
+) -> Size {
+  if reserved_for is some(service) and waiting.find(service) is some(position) { return position }
+
   for position, item in waiting {
     if unseated_services[item] == 0 { return position }
     if waiting.find_where(other => items[other].topic == item) is some(service) { return service }

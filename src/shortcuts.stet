@@ -6,6 +6,7 @@ import ./paging { Cost, Pager, is_more_urgent }
 // Finds the best number of shortcuts for one topic at a time, until no topic can do better.
 pub fn choose(topics: [Topic], pager: Pager) -> List<Topic> {
   var chosen = topics.map(topic => fewest_shortcuts(topic, pager))
+  reveal_pinned_services(edit chosen, pager)
   var inside_waits = chosen.filter_map(topic => inside_wait(topic, pager))
 
   // If a menu has no room now, more shortcuts can't make any. The caller reports that.
@@ -40,6 +41,24 @@ pub fn choose(topics: [Topic], pager: Pager) -> List<Topic> {
 fn fewest_shortcuts(take topic: Topic, pager: Pager) -> Topic {
   while inside_wait(topic, pager) is none and promote_one(edit topic) {}
   topic
+}
+
+// A topic that isn't pinned gives up its menu, if that stops it from hiding a pinned service. This
+// comes first, since shortcuts that were made to cut the wait could use up the room that it needs.
+fn reveal_pinned_services(edit topics: List<Topic>, pager: Pager) {
+  var lowest = draft_cost(grouping.main_menu(topics), pager) else return
+  for index in 0..topics.size {
+    if topics[index].pin is not none or topics[index].shortcuts.is_empty() { continue }
+    if topics[index].inside.is_empty() { continue }
+
+    with_menu = copy topics[index]
+    while promote_one(edit topics[index]) {}
+    if draft_cost(grouping.main_menu(topics), pager) is some(cost) and cost.hidden < lowest.hidden {
+      lowest = cost
+    } else {
+      topics[index] = with_menu
+    }
+  }
 }
 
 // Makes a shortcut of the most urgent service that isn't pinned. Returns false if there's none.
