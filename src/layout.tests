@@ -2,6 +2,7 @@ import random
 import ./best_layout { Score, best_score }
 import ./catalog { Calls, Refusal }
 import ./listening
+import ./outline
 import ./pin_model { Place, Wish, can_keep_pins, pinned_steps, steps }
 
 const pace = Pace { words_per_minute: 150 }
@@ -231,6 +232,35 @@ fn expect_sound_menus(services: [Service], limit: ChoiceLimit) {
 
     expect routes[i].size == 1 or routes.count(route => route[0] == routes[i][0]) > 1
   }
+
+  hidden = hidden_services(plan, services)
+  expect hidden.all(i => are_pins_to_blame(plan, services, i, limit))
+  expect outline.warnings(plan, services).sorted()
+    == hidden
+      .map(i => {
+        "the pins put \"{services[i].label}\" after \"{services[i].topic}\", "
+          + "where its callers may look for it"
+      })
+      .sorted()
+}
+
+// Whether the pins stand in the way of the plain cures for a hidden service. This suits catalogs
+// that are too large to search.
+fn are_pins_to_blame(plan: Plan, services: [Service], hidden: Int, limit: ChoiceLimit) -> Bool {
+  pins = Set.of(services.filter_map(other => pinned_steps(other).first()))
+  topic = topic_step(plan, services, services[hidden].topic) else panic("a menu hides it")
+  if not pins.has(topic) {
+    // The topic could go on a page after the last pin, unless pins fill that page.
+    last_page = pins.map(pin => pin.size).max()
+    return pins.count(pin => pin.size == last_page) == limit
+  }
+
+  // It could trade places with any choice ahead of the topic, unless that one has to be early too.
+  services[hidden].pin is not none or List.filled_by(services.size, i => i).all(i => {
+    step = steps(plan.keys[i])[0]
+    is_shortcut = step == plan.keys[i] and topic_step(plan, services, services[i].topic) is not none
+    pins.has(step) or is_shortcut or not is_read_before(step, topic)
+  })
 }
 
 // The services that are on the main menu, but are read out after their own topic.
