@@ -1,0 +1,198 @@
+// Generated catalogs, and a plain model of what their callers should get. Row 3 has the id s3, the
+// label "label 3", the phone number 103, and a mailbox and a message of its own.
+import ./catalog { Service }
+import ./keypad { Key }
+import ./pin_model { Place, Wish, can_keep_pins }
+
+type Small = Int where 0 <= it < 7
+type Hour = Int where 0 <= it < 24
+type PastTheHour = Int where 0 <= it < 60
+
+data Time { hour: Hour, minute: PastTheHour }
+
+// A shift that closes at the time when it opens stands for the whole day.
+data Shift { opens: Time, closes: Time, is_am_or_pm: Bool }
+type Shifts = List<Shift> where 1 <= it.size <= 2
+
+// The shifts start on `more_days + 1` days in a row, and on `other_day`.
+data Clause { first_day: Small, more_days: Small, other_day: Small?, shifts: Shifts }
+type Clauses = List<Clause> where 1 <= it.size <= 2
+
+type Hours = weekly(Clauses) | always | closed
+
+// `next_row` makes long chains common.
+pub type Fallback = next_row | transfer(Small) | message | voicemail | blank
+
+pub data Row {
+  topic: Small,
+  calls: u8,
+  hours: Hours,
+  fallback: Fallback,
+  wish: Wish,
+  prefers_no_menu: Bool,
+}
+
+type Rows = List<Row> where 1 <= it.size <= 8
+
+pub data Drawing { rows: Rows, topic_places: [Place; 3] }
+
+pub const days = ["monday", "tuesday", "wednesday", "thursday", "friday", "saturday", "sunday"]
+pub const week = 7 * 1440
+
+pub fn Drawing.transfers_to(self, row: Int) -> Int? {
+  match @rows[row].fallback {
+    :next_row => (row + 1) % @rows.size
+    :transfer(other) => other % @rows.size
+    else => none
+  }
+}
+
+// A catalog needs a service, and a row that's in no menu needs a fallback that names it.
+pub fn Drawing.is_service(self, row: Int) -> Bool {
+  is_named = @row_numbers().any(other => @transfers_to(other) == row)
+  row == @rows.size - 1 or not (@rows[row].prefers_no_menu and is_named)
+}
+
+pub fn Drawing.row_numbers(self) -> List<Int> { List.filled_by(@rows.size, row => row) }
+
+pub fn Drawing.services(self) -> List<Int> { @row_numbers().filter(row => @is_service(row)) }
+
+// Gives each row the pin that it wishes for, if that can be kept beside the earlier ones.
+pub fn Drawing.pins(self, limit: Int) -> Map<Int, List<Key>> {
+  rows = @services()
+  var pins = Map<Int, List<Key>>()
+  var services = rows.map(row => {
+    Service { label: "", topic: "t{@rows[row].topic % 3}", calls: 0, pin: none, office: 0 }
+  })
+
+  for i, row in rows {
+    pin = @rows[row].wish.pin(@topic_places[@rows[row].topic % 3]) else continue
+    services[i].pin = pin
+    if can_keep_pins(services, limit) { pins[row] = pin } else { services[i].pin = none }
+  }
+
+  pins
+}
+
+pub fn Drawing.csv(self, limit: Int) -> Text {
+  pins = @pins(limit)
+  var text = "id,topic,label,calls,phone,hours,fallback,pin\n"
+  for i, row in @rows {
+    topic = if @is_service(i) { "t{row.topic % 3}" } else { "(fallback only)" }
+    fallback = match row.fallback {
+      :next_row | :transfer(_) => "transfer s{@transfers_to(i) else panic("it's a transfer")}"
+      :message => "message Message {i}."
+      :voicemail => "voicemail 70{i}"
+      :blank => ""
+    }
+
+    pin = pins.get(i)?.map(key => key.symbol).join("") else ""
+    text.add("s{i},{topic},label {i},{row.calls},10{i},\"{row.hours.text()}\",{fallback},{pin}\n")
+  }
+
+  text
+}
+
+fn Hours.text(self) -> Text {
+  match self {
+    :weekly(clauses) => clauses.map(clause => clause.text()).join("; ")
+    :always => "always"
+    :closed => "closed"
+  }
+}
+
+fn Clause.text(self) -> Text {
+  range = "{days[@first_day]}-{days[(@first_day + @more_days) % 7][..3]}"
+  other = @other_day.map(day => ",{days[day]}") else ""
+  "{range}{other} {@shifts.map(shift => shift.text()).join(" ")}"
+}
+
+fn Shift.text(self) -> Text {
+  if @opens == @closes { return "00:00-24:00" }
+
+  // On the 24-hour clock, a shift from one morning to the next is refused as unclear.
+  is_unclear = @closes.minutes() < @opens.minutes() and @opens.hour < 13
+  if @is_am_or_pm or is_unclear { return "{@opens.am_or_pm()}-{@closes.am_or_pm()}" }
+
+  [@opens, @closes].map(time => "{time.hour.zero_pad(2)}:{time.minute.zero_pad(2)}").join("-")
+}
+
+fn Time.minutes(self) -> Int { @hour * 60 + @minute }
+
+fn Time.am_or_pm(self) -> Text {
+  "{(@hour + 11) % 12 + 1}:{@minute.zero_pad(2)}{if @hour < 12 { "am" } else { "pm" }}"
+}
+
+// Marks the minutes from `opens` on that day until the clock next shows `closes`.
+pub fn mark_open(edit is_open: List<Bool>, day: Int, opens: Int, closes: Int) {
+  var minute = day * 1440 + opens
+  loop {
+    is_open[minute % week] = true
+    minute += 1
+    if minute % 1440 == closes { return }
+  }
+}
+
+// For each minute of the week, whether the row's office is open.
+pub fn Row.open_minutes(self) -> List<Bool> {
+  :weekly(clauses) = @hours else return List.filled(week, @hours is :always)
+  var is_open = List.filled(week, false)
+  for clause in clauses {
+    for day in 0..7 {
+      if (day + 7 - clause.first_day) % 7 > clause.more_days and clause.other_day != day {
+        continue
+      }
+
+      for shift in clause.shifts {
+        if shift.opens == shift.closes {
+          mark_open(edit is_open, day, 0, 0)
+        } else {
+          mark_open(edit is_open, day, shift.opens.minutes(), shift.closes.minutes())
+        }
+      }
+    }
+  }
+
+  is_open
+}
+
+// For each minute of the week, which offices are open. Each row has a bit.
+pub fn Drawing.open_offices(self) -> List<Int> {
+  var open = List.filled(week, 0)
+  for i, row in @rows {
+    for minute, is_open in row.open_minutes() {
+      if is_open { open[minute] += 1 << i }
+    }
+  }
+
+  open
+}
+
+// How a call ends, and at which row.
+pub type Outcome = staff(Int) | voicemail(Int) | message(Int) | no_fallback(Int) | circle(Int)
+
+pub fn Drawing.outcome(self, wanted: Int, open: Int) -> Outcome {
+  var at = wanted, tried = Set<Int>()
+  while not tried.has(at) {
+    _ = tried.add(at)
+    if (open >> at) & 1 == 1 { return :staff(at) }
+    if @rows[at].fallback is :voicemail { return :voicemail(at) }
+    if @rows[at].fallback is :message { return :message(at) }
+    at = @transfers_to(at) else return :no_fallback(at)
+  }
+
+  :circle(at)
+}
+
+// Gives a message or a mailbox to each row at which a call could be left with nothing.
+pub fn Drawing.without_dead_ends(take self) -> Drawing {
+  for open in Set.of(@open_offices()) {
+    for wanted in 0..@rows.size {
+      if @outcome(wanted, open) is :no_fallback(row) | :circle(row) {
+        @rows[row].fallback = if row % 2 == 0 { :message } else { :voicemail }
+      }
+    }
+  }
+
+  self
+}

@@ -1,0 +1,88 @@
+// Reads the written files as README.md tells a phone system to, and calls the line.
+import json
+import ./catalog_csv
+import ./listening { Pace }
+import ./output_folder { File }
+import ./phone_line { Settings }
+import ./plan { ChoiceLimit }
+
+pub fn written_files(csv: Str, limit: ChoiceLimit) -> List<File> {
+  catalog = catalog_csv.parse(csv)
+  settings = Settings { limit, pace: Pace { words_per_minute: 150 }, greeting: "Hello." }
+  output_folder.files(catalog, phone_line.build(catalog, settings))
+}
+
+pub fn contents(written: [File], name: Str) -> Text {
+  written.first_where(file => file.name == name)?.contents else panic("{name} wasn't written")
+}
+
+const days = ["monday", "tuesday", "wednesday", "thursday", "friday", "saturday", "sunday"]
+
+// The flow in that file answers from `start` until just before `end`, in minutes since Monday.
+pub data Stretch { start: Int, end: Int, flow: Text }
+
+// Also expects the schedule to have exactly one entry for every minute of the week.
+pub fn schedule(written: [File]) -> List<Stretch> {
+  var stretches = List<Stretch>()
+  doc = json.parse(contents(written, "schedule.json"))
+  for entry in doc.root().items() {
+    day = days.find_where(name => name == entry.at("day").text()) else panic("not a day")
+    start = day * 1440 + minutes(entry.at("from").text())
+    end = day * 1440 + minutes(entry.at("until").text())
+    expect start == (stretches.last()?.end else 0) and start < end <= (day + 1) * 1440
+    stretches.push(Stretch { start, end, flow: entry.at("flow").text() })
+  }
+
+  expect stretches.last()?.end == 7 * 1440
+  stretches
+}
+
+// Reads "08:30".
+pub fn minutes(time: Str) -> Int {
+  expect time.size == 5 and time[2] == ':'
+  (time[..2].to_int() else panic("not an hour")) * 60
+    + (time[3..].to_int() else panic("not minutes"))
+}
+
+// `keys` are written as in "2 # 1", and `then` is JSON.
+pub data Call { id: Text, label: Text, keys: Text, then: Text }
+
+// Presses every key that the menus read out, and returns the calls in that order.
+pub fn dial_every_key(flow: json.Doc, limit: Int) -> List<Call> {
+  var calls = List<Call>()
+  explore(flow, 0, [], limit, edit calls)
+  calls
+}
+
+const digit_names = ["zero", "one", "two", "three", "four", "five", "six", "seven", "eight", "nine"]
+
+fn explore(flow: json.Doc, menu: Int, pressed: [Text], limit: Int, edit calls: List<Call>) {
+  max_depth 20
+
+  choices = flow.at("menus").item(menu).at("choices").items().list()
+  prompts = flow.at("menus").item(menu).at("say").items().list()
+  expect choices.size <= limit and prompts.size == choices.size
+
+  // Each key is used once, and they're read in this order.
+  var unused = "1234567890#"
+  for i, choice in choices {
+    key = choice.at("key").text()
+    unused = unused.cut_text(key).1 else panic("{key} is out of order")
+    keys = pressed + ["{key}"]
+    label = choice.at("label").text()
+    spoken_key = if key == "#" { "pound" } else { digit_names[key[0] - '0'] }
+    expect prompts[i].at("text").text().ends_with(" {label}, press {spoken_key}.")
+    if choice.at("next").at("menu").opt_int() is some(next) {
+      explore(flow, next, keys, limit, edit calls)
+      continue
+    }
+
+    ending = flow.at("services").item(choice.at("next").at("service").int())
+    calls.push(Call {
+      id: ending.at("id").text(),
+      label,
+      keys: keys.join(" "),
+      then: ending.at("then").json(),
+    })
+  }
+}
