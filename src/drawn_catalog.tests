@@ -133,6 +133,8 @@ pub fn mark_open(edit is_open: List<Bool>, day: Int, opens: Int, closes: Int) {
   }
 }
 
+pub fn Row.is_never_open(self) -> Bool { @hours is :closed }
+
 // For each minute of the week, whether the row's office is open.
 pub fn Row.open_minutes(self) -> List<Bool> {
   :weekly(clauses) = @hours else return List.filled(week, @hours is :always)

@@ -44,8 +44,13 @@ pub fn minutes(time: Str) -> Int {
     + (time[3..].to_int() else panic("not minutes"))
 }
 
-// `keys` are written as in "2 # 1", and `then` is JSON.
-pub data Call { id: Text, label: Text, keys: Text, then: Text }
+// `keys` are written as in "2 # 1". `offer` is the line that the last of them answers, `said` is
+// what's played after it, and `then` is JSON.
+pub data Call { id: Text, label: Text, keys: Text, offer: Text, said: List<Text>, then: Text }
+
+pub fn words(prompts: json.Node) -> List<Text> {
+  prompts.items().map(prompt => "{prompt.at("text").text()}")
+}
 
 // Presses every key that the menus read out, and returns the calls in that order.
 pub fn dial_every_key(flow: json.Doc, limit: Int) -> List<Call> {
@@ -71,8 +76,11 @@ fn explore(flow: json.Doc, menu: Int, pressed: [Text], limit: Int, edit calls: L
     keys = pressed + ["{key}"]
     label = choice.at("label").text()
     spoken_key = if key == "#" { "pound" } else { digit_names[key[0] - '0'] }
-    expect prompts[i].at("text").text().ends_with(" {label}, press {spoken_key}.")
+    offer = prompts[i].at("text").text()
+    expect offer.ends_with(" {label}, press {spoken_key}.")
+    expect (key == "#") == (label == "more options")
     if choice.at("next").at("menu").opt_int() is some(next) {
+      expect offer.starts_with("For {label},")
       explore(flow, next, keys, limit, edit calls)
       continue
     }
@@ -82,6 +90,8 @@ fn explore(flow: json.Doc, menu: Int, pressed: [Text], limit: Int, edit calls: L
       id: ending.at("id").text(),
       label,
       keys: keys.join(" "),
+      offer,
+      said: words(ending.at("say")),
       then: ending.at("then").json(),
     })
   }
