@@ -39,6 +39,8 @@ pub data Drawing { rows: Rows, topic_places: [Place; 3] }
 pub const days = ["monday", "tuesday", "wednesday", "thursday", "friday", "saturday", "sunday"]
 pub const week = 7 * 1440
 
+pub fn Row.topic_name(self) -> Text { "t{@topic % 3}" }
+
 pub fn Drawing.transfers_to(self, row: Int) -> Int? {
   match @rows[row].fallback {
     :next_row => (row + 1) % @rows.size
@@ -62,7 +64,7 @@ pub fn Drawing.pins(self, limit: Int) -> Map<Int, List<Key>> {
   rows = @services()
   var pins = Map<Int, List<Key>>()
   var services = rows.map(row => {
-    Service { label: "", topic: "t{@rows[row].topic % 3}", calls: 0, pin: none, office: 0 }
+    Service { label: "", topic: @rows[row].topic_name(), calls: 0, pin: none, office: 0 }
   })
 
   for i, row in rows {
@@ -78,7 +80,7 @@ pub fn Drawing.csv(self, limit: Int) -> Text {
   pins = @pins(limit)
   var text = "id,topic,label,calls,phone,hours,fallback,pin\n"
   for i, row in @rows {
-    topic = if @is_service(i) { "t{row.topic % 3}" } else { "(fallback only)" }
+    topic = if @is_service(i) { row.topic_name() } else { "(fallback only)" }
     fallback = match row.fallback {
       :next_row | :transfer(_) => "transfer s{@transfers_to(i) else panic("it's a transfer")}"
       :message => "message Message {i}."

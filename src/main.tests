@@ -3,6 +3,7 @@ import json
 import server/scenarios {
   CommandResult, check_all_or_nothing, check_concurrent, read_file, run_command, write_file,
 }
+import ./phone_system { dial_every_key }
 
 const town = """
   id,topic,label,calls,phone,hours,fallback,pin
@@ -82,6 +83,24 @@ test "the schedule names a flow file for each time of the week" with scenarios {
       == `{"key":"1","label":"streets","next":{"menu":1}}`
     expect evening.at("services").items().map(service => service.at("then").json())
       == [`{"transfer":"555-0199"}`, `{"voicemail":"7102"}`, `"hang_up"`, `{"voicemail":"7100"}`]
+  })
+}
+
+const city: Str = embed "../examples/city.csv"
+
+// Staff publish the printed keys, and copy them into `pin`.
+test "the printed keys are those of the written flows" with scenarios {
+  with_town(() => {
+    write_file("city.csv", city)
+    (option, limit) = each(("", 5), ("--max-choices 3", 3))
+    report = run_command("city.csv --out line {option}").stdout
+    printed = report.lines().map(line => {
+      line.split_text("  ").filter(cell => not cell.is_blank()).map(cell => "{cell.trim()}")
+    })
+
+    services = printed[1..].filter(cells => cells.size == 4).map(cells => cells[..2].join("|"))
+    calls = dial_every_key(read_json("line/flows/period-01.json"), limit)
+    expect calls.size == 60 and services == calls.map(call => "{call.keys}|{call.label}")
   })
 }
 

@@ -49,6 +49,7 @@ test "every call ends as the catalog says, by the same keys all week" (
     for row in drawing.services() {
       call = call_about(calls, row)
       expect call.label == "label {row}"
+      expect call.topic is none or call.topic?.label == drawing.rows[row].topic_name()
       expect call.keys == keys.get_or_insert(row, call.keys)
       expect call.then == expected_action(drawing.outcome(row, open))
     }

@@ -46,7 +46,18 @@ pub fn minutes(time: Str) -> Int {
 
 // `keys` are written as in "2 # 1". `offer` is the line that the last of them answers, `said` is
 // what's played after it, and `then` is JSON.
-pub data Call { id: Text, label: Text, keys: Text, offer: Text, said: List<Text>, then: Text }
+pub data Call {
+  id: Text,
+  label: Text,
+  topic: Topic?,
+  keys: Text,
+  offer: Text,
+  said: List<Text>,
+  then: Text,
+}
+
+// The menu that a call went through, and the keys that lead to it.
+pub data Topic { label: Text, keys: Text }
 
 pub fn words(prompts: json.Node) -> List<Text> {
   prompts.items().map(prompt => "{prompt.at("text").text()}")
@@ -55,13 +66,20 @@ pub fn words(prompts: json.Node) -> List<Text> {
 // Presses every key that the menus read out, and returns the calls in that order.
 pub fn dial_every_key(flow: json.Doc, limit: Int) -> List<Call> {
   var calls = List<Call>()
-  explore(flow, 0, [], limit, edit calls)
+  explore(flow, 0, [], none, limit, edit calls)
   calls
 }
 
 const digit_names = ["zero", "one", "two", "three", "four", "five", "six", "seven", "eight", "nine"]
 
-fn explore(flow: json.Doc, menu: Int, pressed: [Text], limit: Int, edit calls: List<Call>) {
+fn explore(
+  flow: json.Doc,
+  menu: Int,
+  pressed: [Text],
+  topic: Topic?,
+  limit: Int,
+  edit calls: List<Call>,
+) {
   max_depth 20
 
   choices = flow.at("menus").item(menu).at("choices").items().list()
@@ -81,7 +99,8 @@ fn explore(flow: json.Doc, menu: Int, pressed: [Text], limit: Int, edit calls: L
     expect (key == "#") == (label == "more options")
     if choice.at("next").at("menu").opt_int() is some(next) {
       expect offer.starts_with("For {label},")
-      explore(flow, next, keys, limit, edit calls)
+      next_topic: Topic? = if key == "#" { topic } else { Topic { label, keys: keys.join(" ") } }
+      explore(flow, next, keys, next_topic, limit, edit calls)
       continue
     }
 
@@ -89,6 +108,7 @@ fn explore(flow: json.Doc, menu: Int, pressed: [Text], limit: Int, edit calls: L
     calls.push(Call {
       id: ending.at("id").text(),
       label,
+      topic,
       keys: keys.join(" "),
       offer,
       said: words(ending.at("say")),
