@@ -3,6 +3,7 @@
 // Exits with 1 if no menus can be built from the catalog, and with 2 for a wrong option or a file
 // that can't be read or written.
 import cli
+import file_trees
 import io
 import system
 import ./catalog { Refusal }
@@ -12,6 +13,20 @@ import ./outline
 import ./output_folder
 import ./phone_line { Settings }
 import ./plan { ChoiceLimit }
+
+// The only change that a run makes to any file is to replace a folder as a whole.
+claim never uses files except [
+  io.read_text,
+  io.walk,
+  file_trees.save_tree_with,
+  file_trees.TreeWriter.add_folder,
+  file_trees.TreeWriter.add_file,
+]
+
+// That's never done for a catalog that's refused, or to a folder that holds someone else's file.
+claim before file_trees.save_tree_with(folder, _, _) {
+  phone_line.build returned _ and output_folder.find_foreign_entry(folder) returned none
+}
 
 // Builds a city's telephone menus from its service catalog.
 data Options {
@@ -29,22 +44,24 @@ Options is cli.Cli { catalog as "CATALOG", out as "--out FOLDER" }
 
 data WriteFailed { reason: Text }
 
+// The files are saved last, so that a run that fails at anything else leaves the last good ones.
 fn run(options: Options) {
+  claim if fails { output_folder.save never returned _ }
+
   catalog = catalog_csv.parse(io.read_text(options.catalog.path()))
   pace = Pace { words_per_minute: options.words_per_minute }
   settings = Settings { limit: options.max_choices, pace, greeting: options.greeting }
   line = phone_line.build(catalog, settings)
-  if options.out is some(out) {
-    output_folder.save(out.path(), output_folder.files(catalog, line)) catch e {
-      fail WriteFailed { reason: "can't write {out.text()}: {e}" }
-    }
-  }
-
   for warning in outline.warnings(line.plan, catalog.services) {
     io.print_error("phone-menus: warning: {warning}")
   }
 
   io.write_stdout(outline.report(line.plan, catalog.services, pace))
+  if options.out is some(out) {
+    output_folder.save(out.path(), output_folder.files(catalog, line)) catch e {
+      fail WriteFailed { reason: "can't write {out.text()}: {e}" }
+    }
+  }
 }
 
 fn report_error(exit_code: u8, message: Str) -> u8 {

@@ -1,7 +1,8 @@
 // These tests run the real main on a simulated machine.
 import json
 import server/scenarios {
-  CommandResult, check_all_or_nothing, check_concurrent, read_file, run_command, write_file,
+  CommandResult, check_all_or_nothing, check_concurrent, read_file, run_command, start_command,
+  write_file,
 }
 import ./phone_system { dial_every_key }
 
@@ -143,6 +144,18 @@ test "a later run leaves no stale flow, and a refused one changes nothing" with 
     expect run_command("cut.csv --out line").exit_code == 0
     expect read_file("line/flows/period-02.json") is not none
     expect read_file("line/flows/period-03.json") is none
+  })
+}
+
+test "a run that can't print its menus leaves the files as they were" with scenarios {
+  with_town(() => {
+    expect run_command("town.csv --out line").exit_code == 0
+    before = read_file("line/schedule.json")
+    write_town_with_no_night_crew()
+    process = start_command("cut.csv --out line", has_piped_output: true)
+    process.close_output()
+    expect process.wait_for_exit(1m) == 2
+    expect read_file("line/schedule.json") == before
   })
 }
 
