@@ -162,7 +162,7 @@ test "a run that can't print its menus leaves the files as they were" with scena
 test "a folder that holds someone's file is left alone" with scenarios {
   with_town(() => {
     expect run_command("town.csv --out line").exit_code == 0
-    name = each("greeting.wav", "flows/period-01.json.bak")
+    name = each("greeting.wav", ".notes", "flows/period-01.json.bak", "flows/period-1.json")
     write_file("line/{name}", "mine")
     result = run_command("town.csv --out line")
     expect result.exit_code == 2 and result.stderr.contains(name)
@@ -171,6 +171,24 @@ test "a folder that holds someone's file is left alone" with scenarios {
     write_file("other/schedule.json", "mine")
     expect run_command("town.csv --out other").exit_code == 2
     expect read_file("other/schedule.json") == "mine"
+  })
+}
+
+test "a folder of someone's is left alone, even if it has the name of a flow" with scenarios {
+  with_town(() => {
+    expect run_command("town.csv --out line").exit_code == 0
+    folder = each("clips", "flows/old", "flows/period-09.json")
+    write_file("line/{folder}/hello.wav", "mine")
+    result = run_command("town.csv --out line")
+    expect result.exit_code == 2 and result.stderr.contains(folder)
+    expect read_file("line/{folder}/hello.wav") == "mine"
+  })
+}
+
+test "a file is never replaced by the folder" with scenarios {
+  with_town(() => {
+    expect run_command("town.csv --out town.csv").exit_code == 2
+    expect read_file("town.csv") == town
   })
 }
 
