@@ -45,6 +45,29 @@ pub spec fn is_routed_well(
     })
 }
 
+// Whether the call goes to that office's number or that mailbox, or ends with that message.
+spec fn Ending.leads_to(self, destination: Destination, offices: [Office]) -> Bool {
+  match destination {
+    :staff(office) => office < offices.size and @then == :transfer(offices[office].phone)
+    :voicemail(mailbox) => @then == :voicemail(mailbox)
+    :message(text) => @then == :hang_up and @say.size > 0 and @say[@say.size - 1].text == text
+  }
+}
+
+// Whether each service's call ends where its chain of fallbacks does.
+pub spec fn follows_fallbacks(endings: [Ending], catalog: Catalog, period: Period) -> Bool {
+  endings.size == catalog.services.size and every i, service in catalog.services {
+    routing.reached(catalog.offices, period, service.office) is some(destination)
+      and endings[i].leads_to(destination, catalog.offices)
+  }
+}
+
+pub spec fn has_dead_end(catalog: Catalog, period: Period) -> Bool {
+  any service in catalog.services {
+    routing.reached(catalog.offices, period, service.office) is none
+  }
+}
+
 pub fn of(catalog: Catalog, plan: Plan, period: Period, greeting: Str) -> Flow {
   claim if succeeds { result.keypad_menus() == plan.menus }
   claim if succeeds {
@@ -52,6 +75,9 @@ pub fn of(catalog: Catalog, plan: Plan, period: Period, greeting: Str) -> Flow {
       is_routed_well(result.services[i].then, service, catalog.offices, period)
     }
   }
+
+  claim if succeeds { follows_fallbacks(result.services, catalog, period) }
+  claim fails == has_dead_end(catalog, period)
 
   var destinations = List<Destination>(), endings = List<Ending>()
   for index, service in catalog.services {

@@ -58,11 +58,36 @@ pub fn build(catalog: Catalog, settings: Settings) -> PhoneLine {
     }
   }
 
+  // A closed office's caller gets what its chain of fallbacks leads to at that minute.
+  claim if succeeds {
+    every slot in result.timetable.slots {
+      slot.period < result.flows.size and every minute: Minute {
+        if slot.start <= minute < slot.end {
+          period = timetable.period_at(catalog.offices, minute)
+          flow.follows_fallbacks(result.flows[slot.period].services, catalog, period)
+        }
+      }
+    }
+  }
+
+  // Apart from its pins, a catalog is only refused for a call that has nowhere to go.
+  claim if fails {
+    layout.design failed or any minute: Minute {
+      flow.has_dead_end(catalog, timetable.period_at(catalog.offices, minute))
+    }
+  }
+
   menus = layout.design(catalog.services, settings.limit, settings.pace)
   times = timetable.of(catalog.offices)
   var flows = List<Flow>()
   for index, period in times.periods {
     flows.push(flow.of(catalog, menus, period, settings.greeting) catch dead_end {
+      prove every slot in times.slots {
+        if slot.period == index {
+          flow.has_dead_end(catalog, timetable.period_at(catalog.offices, slot.start))
+        }
+      }
+
       fail explain(dead_end, catalog, times, index)
     })
   }

@@ -30,13 +30,24 @@ pub spec fn follows_hours(slots: [Slot], periods: [Period], offices: [Office]) -
   }
 }
 
+// Whether each of the periods comes round at some time of the week.
+pub spec fn uses_every_period(slots: [Slot], periods: [Period]) -> Bool {
+  every period in 0..periods.size {
+    any slot in slots { slot.period == period }
+  }
+}
+
 pub fn period_at(offices: [Office], minute: Minute) -> Period {
+  claim result.is_open.size == offices.size
+  claim every i, office in offices { result.is_open[i] == office.hours.is_open(minute) }
+
   Period { is_open: offices.map(office => office.hours.is_open(minute)) }
 }
 
 pub fn of(offices: [Office]) -> Timetable {
   claim fills_week_until(result.slots, minutes_per_week)
   claim follows_hours(result.slots, result.periods, offices)
+  claim uses_every_period(result.slots, result.periods)
 
   var periods = List<Period>(), slots = List<Slot>()
   for minute in 0..minutes_per_week {
@@ -45,6 +56,7 @@ pub fn of(offices: [Office]) -> Timetable {
 
     // Adding a period keeps the earlier ones in place.
     invariant follows_hours(slots, periods, offices)
+    invariant uses_every_period(slots, periods)
 
     period = find_or_add(edit periods, period_at(offices, minute))
     is_midnight = minute % minutes_per_day == 0
