@@ -12,6 +12,10 @@ pub data Office { id: Text, label: Text, phone: Text, hours: Hours, fallback: Fa
 // What the menus are built from. It has no hours, so the keys can't depend on the time of day.
 pub data Service { label: Text, topic: Text, calls: Calls, pin: List<Key>?, office: Size }
 
+pub spec fn has_no_pins(services: [Service]) -> Bool {
+  every service in services { service.pin is none }
+}
+
 // Each service has an office of its own. The other offices only take calls as fallbacks.
 pub data Catalog { services: List<Service>, offices: List<Office> }
   where every service in services { service.office < offices.size }

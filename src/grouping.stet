@@ -17,7 +17,21 @@ pub data Topic {
   shortcuts: List<Entry> = [],  // Its services that are on the main menu.
 }
 
+pub spec fn are_unpinned(entries: [Entry]) -> Bool {
+  every entry in entries { entry.item.pin is none }
+}
+
+pub spec fn Topic.is_unpinned(self) -> Bool {
+  @pin is none and are_unpinned(@inside) and are_unpinned(@shortcuts)
+}
+
+pub spec fn has_no_pins(topics: [Topic]) -> Bool {
+  every topic in topics { topic.is_unpinned() }
+}
+
 pub fn topics(services: [Service], pace: Pace) -> List<Topic> {
+  claim if catalog.has_no_pins(services) { succeeds and has_no_pins(result) }
+
   var by_name = Map<Text, Topic>()
   for index, pin in pins.of(services) {
     service = services[index]
@@ -48,6 +62,8 @@ pub fn Topic.skip_menu_of_one(edit self) {
 }
 
 pub fn main_menu(topics: [Topic]) -> List<Entry> {
+  claim if has_no_pins(topics) { are_unpinned(result) }
+
   var entries = List<Entry>()
   for index, topic in topics {
     has_menu = not topic.inside.is_empty()

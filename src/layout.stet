@@ -17,6 +17,8 @@ pub fn design(services: [Service], limit: ChoiceLimit, pace: Pace) -> Plan {
       and plan.is_short(result.menus, limit)
   }
 
+  claim if catalog.has_no_pins(services) { succeeds }
+
   pager = Pager.new(limit, pace)
   topics = shortcuts.choose(grouping.topics(services, pace), pager)
   var draft = Draft { menus: [], keys: List.filled(services.size, List<Key>()) }
@@ -37,6 +39,8 @@ fn Draft.add_pages(
   topics: [Topic],
   pager: Pager,
 ) {
+  claim if grouping.are_unpinned(entries) and grouping.has_no_pins(topics) { succeeds }
+
   items = grouping.items_of(entries)
   var seats = pager.draft(items) else fail refusal(
     "the pins leave no room in {name}: remove one, or allow more than {pager.limit} choices"

@@ -36,6 +36,8 @@ pub fn is_more_urgent(a: Item, b: Item) -> Bool {
 // Seats the items by urgency, and returns the seats in the order in which they're read out. Returns
 // none if the pins leave no room.
 pub fn Pager.draft(self, items: [Item]) -> List<Seat>? {
+  claim if every item in items { item.pin is none } { result is not none }
+
   var waiting = List<Size>(), pinned = Map<Spot, Size>()
   var unseated_services = List.filled(items.size, 0)
   for index, item in items {

@@ -1,5 +1,5 @@
 // The whole line for a whole week, and the rules that its callers rely on.
-import ./catalog { Catalog, Office, Refusal }
+import ./catalog { Catalog, Office, Refusal, has_no_pins }
 import ./flow { DeadEnd, Flow }
 import ./layout
 import ./listening { Pace }
@@ -76,6 +76,8 @@ pub fn build(catalog: Catalog, settings: Settings) -> PhoneLine {
       flow.has_dead_end(catalog, timetable.period_at(catalog.offices, minute))
     }
   }
+
+  claim if has_no_pins(catalog.services) { layout.design never failed }
 
   menus = layout.design(catalog.services, settings.limit, settings.pace)
   times = timetable.of(catalog.offices)

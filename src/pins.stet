@@ -10,6 +10,10 @@ pub data Pin { topic: Spot?, service: Spot }
 
 // Returns the pin of each service.
 pub fn of(services: [Service]) -> List<Pin?> {
+  claim if catalog.has_no_pins(services) {
+    succeeds and every pin in result { pin is none }
+  }
+
   var pins = List<Pin?>(), problems = List<Text>()
   for service in services {
     keys = service.pin else {

@@ -5,6 +5,8 @@ import ./paging { Cost, Pager, is_more_urgent }
 
 // Finds the best number of shortcuts for one topic at a time, until no topic can do better.
 pub fn choose(topics: [Topic], pager: Pager) -> List<Topic> {
+  claim if grouping.has_no_pins(topics) { grouping.has_no_pins(result) }
+
   var chosen = topics.map(topic => fewest_shortcuts(topic, pager))
   reveal_pinned_services(edit chosen, pager)
   var inside_waits = chosen.filter_map(topic => inside_wait(topic, pager))
@@ -14,10 +16,18 @@ pub fn choose(topics: [Topic], pager: Pager) -> List<Topic> {
   var lowest = total_cost(chosen, inside_waits, pager) else return chosen
 
   loop {
+    invariant if grouping.has_no_pins(topics) { grouping.has_no_pins(chosen) }
+
     cost_before = lowest
     for index, topic in topics {
+      invariant if grouping.has_no_pins(topics) { grouping.has_no_pins(chosen) }
+
       var candidate = copy topic
       loop {
+        invariant if grouping.has_no_pins(topics) {
+          grouping.has_no_pins(chosen) and candidate.is_unpinned()
+        }
+
         if inside_wait(candidate, pager) is some(wait) {
           previous = replace(edit chosen[index], candidate)
           previous_wait = replace(edit inside_waits[index], wait)
@@ -39,6 +49,8 @@ pub fn choose(topics: [Topic], pager: Pager) -> List<Topic> {
 
 // If pins fill a topic's menu, its other services have to be shortcuts.
 fn fewest_shortcuts(take topic: Topic, pager: Pager) -> Topic {
+  claim if (old topic).is_unpinned() { result.is_unpinned() }
+
   while inside_wait(topic, pager) is none and promote_one(edit topic) {}
   topic
 }
@@ -46,6 +58,8 @@ fn fewest_shortcuts(take topic: Topic, pager: Pager) -> Topic {
 // A topic that isn't pinned gives up its menu, if that stops it from hiding a pinned service. This
 // comes first, since shortcuts that were made to cut the wait could use up the room that it needs.
 fn reveal_pinned_services(edit topics: List<Topic>, pager: Pager) {
+  claim if grouping.has_no_pins(old topics) { grouping.has_no_pins(topics) }
+
   var lowest = draft_cost(grouping.main_menu(topics), pager) else return
   for index in 0..topics.size {
     if topics[index].pin is not none or topics[index].shortcuts.is_empty() { continue }
@@ -63,6 +77,8 @@ fn reveal_pinned_services(edit topics: List<Topic>, pager: Pager) {
 
 // Makes a shortcut of the most urgent service that isn't pinned. Returns false if there's none.
 fn promote_one(edit topic: Topic) -> Bool {
+  claim if (old topic).is_unpinned() { topic.is_unpinned() }
+
   var best: Size? = none
   for index, entry in topic.inside {
     if entry.item.pin is not none { continue }
