@@ -52,6 +52,8 @@ pub fn destination(offices: [Office], period: Period, wanted: Size) -> Destinati
   // A chain with more steps than there are offices has come back to one of them.
   for step in 0..offices.size {
     invariant if period.is_open[wanted] { step == 0 and office == wanted }
+
+    // The rest of the chain ends where the whole of it does.
     invariant reached(offices, period, wanted)
       == reached_within(offices, period, office, offices.size - 1 - step)
 
@@ -66,6 +68,7 @@ pub fn destination(offices: [Office], period: Period, wanted: Size) -> Destinati
   fail Stranded.circle
 }
 
+// However many transfers were allowed, no more calls would be answered.
 pub proof fn no_chain_is_too_long(offices: [Office], period: Period, office: Size, transfers: Int) {
   claim if reached_within(offices, period, office, transfers) is some(found) {
     reached(offices, period, office) == found
@@ -128,6 +131,8 @@ proof fn chain_has_distinct_offices(
   }
 
   prove range_list(0, offices.size)[office] == office
+
+  // This office is answered with that many transfers and not with fewer, so the count has grown.
   prove count_answered(offices, period, transfers) > count_answered(offices, period, transfers - 1)
 
   if transfers > 0 and offices[office].fallback is some(:transfer(next)) {

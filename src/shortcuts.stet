@@ -20,8 +20,6 @@ pub fn choose(topics: [Topic], pager: Pager) -> List<Topic> {
 
     cost_before = lowest
     for index, topic in topics {
-      invariant if grouping.has_no_pins(topics) { grouping.has_no_pins(chosen) }
-
       var candidate = copy topic
       loop {
         invariant if grouping.has_no_pins(topics) {

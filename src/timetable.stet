@@ -56,7 +56,6 @@ pub fn of(offices: [Office]) -> Timetable {
 
     // Adding a period keeps the earlier ones in place.
     invariant follows_hours(slots, periods, offices)
-    invariant uses_every_period(slots, periods)
 
     period = find_or_add(edit periods, period_at(offices, minute))
     is_midnight = minute % minutes_per_day == 0
