@@ -8,6 +8,10 @@
 - **Which phone system reads the flows?** None is named, so they're plain JSON.
 - **Volumes by time of day.** The catalog has one volume for each service, and the keys can't change
   at night, so the order is chosen for the wording that's heard while offices are open.
+- **May the menus skip a key to keep a service ahead of its topic?** Today they don't. That only
+  matters when pins take every choice on the main menu's last page, so that the menu can't grow. A
+  pinned service may then be read after an unpinned topic, with a warning, though a gap in the keys,
+  or giving the spare ones to another topic, would have avoided it. Staff can pin the topic later on.
 
 ## Rules that must always hold
 1. I can reach every service from the main menu, at any time of the week.
@@ -21,6 +25,7 @@
 ## Other rules
 - Menus have two levels, the main menu and the topics, so a pin has at most two digits.
 - Choices are read in the order 1 to 9, 0, pound. Pound counts as a choice, and only a pin uses 0.
+- Choices that aren't pinned take the lowest free keys, and fill each page before the next.
 - A service is offered in one place. On the main menu it's read before its own topic, even if that
   lengthens the wait. If the pins don't allow that, they win, with a warning.
 - A topic has no menu of just one service, unless a pin asks for it.
@@ -33,5 +38,6 @@
 - A catalog is refused if, at some minute, a call's fallbacks run out or go in a circle. So is one with
   a `(fallback only)` row that no fallback names.
 - A call volume is a whole number from 0 to a billion.
+- The menus are printed before the files are written. If they can't be printed, nothing is written.
 - An output folder that holds any file but this program's is refused, so keep recordings elsewhere.
   Edits to the program's own files are lost at the next run.

@@ -59,14 +59,37 @@ main menu and reorders choices while that cuts the average wait. It may miss the
 ## How sure it is
 **Checked on every run,** before anything is written: every service is reachable, no menu has too many
 choices, and every pin leads to its service. It's proved that no flow is built without that check.
+If the check failed, the program would stop with a panic. That it always passes is only tested.
 
 **Proved,** of the flows and the schedule before they're written as JSON:
 - A service has the same keys in every flow.
 - Every minute of the week belongs to exactly one flow.
 - A flow only transfers to the number of an office that's open at every minute when that flow answers.
 - A service whose office is open is always transferred to that office.
+- A closed office's caller gets the first open office, mailbox or message in its chain of fallbacks,
+  however long that is. A message is played in its own words, as the last thing before hanging up.
+- Once its rows have been read, a catalog with no pins is refused only if some call, at some minute,
+  has nowhere to go. So is one with pins, if its menus could be laid out.
 
-**Only tested:** reading the catalog, with its hours and pins; which fallback a closed office's caller
-gets; that a sound catalog isn't refused; the wording, the waits and the quality of the order; the
-JSON, the script and the chart; and that a crash leaves the folder all old or all new. One test dials
-every key in the written files, for generated catalogs, and compares each call with a plain model.
+**Proved,** of the whole command: its only change to any file is to replace a folder, after the line
+has been built and a search for other people's files in that folder has found none. Once the folder is
+saved, the run doesn't fail. The search itself is only tested.
+
+The proofs begin with the catalog as it was read, and don't rule out a panic.
+
+**Only tested:**
+- *Reading the catalog, and writing the files.* Tests dial every key in the written flows of generated
+  catalogs, which have up to 8 rows with pins, fallback-only offices and hours that change at any
+  minute. Each call's keys, words and ending, and the opening hours that it speaks, are compared with
+  a plain model. The chart and the script are compared with the flows, as are the sample city's
+  printed keys. No test looks at the chart in a browser.
+- *That pins are refused only when no menus could keep them.* Freely chosen pins, for up to 16
+  services, are compared with a count of the room in each menu.
+- *That a service is read before its own topic,* or else is named in a warning. This is compared with
+  a search of every layout, for up to 8 services. NOTES.md has the case in which it can fall short.
+- *The waits, and the quality of the order.* On 200 catalogs of 5 to 8 services, the order is the very
+  best in 158. Its wait is under 0.8% longer on average, and under 16% at worst. On 200 more with two
+  pins each, that's 188, 0.6% and 22%. Larger catalogs aren't compared.
+- *That a crash or a failing disk leaves the folder all old or all new.* Each test run tries about
+  three quarters of the single faults. If the disk fails just after the swap, the run may fail with
+  the new files in place.
