@@ -54,6 +54,11 @@ test "hours that could be misread are refused" {
   expect parse("Mon {times}") fails BadHours { .. }
 }
 
+test "an afternoon or an evening that lacks its pm is refused" {
+  times = each("6pm-11:30", "6pm-12:00", "10:00-6am", "01:00-5pm", "08:00-12:00 01:00-05:00")
+  expect parse("Mon {times}") fails BadHours { .. }
+}
+
 test "malformed hours are refused" {
   text = each(
     "",
