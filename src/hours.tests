@@ -59,6 +59,41 @@ test "an afternoon or an evening that lacks its pm is refused" {
   expect parse("Mon {times}") fails BadHours { .. }
 }
 
+type FirstTime = Int where 60 <= it < 1440
+type Stretch = Int where 1 <= it < 240
+
+// Staff think on the 12-hour clock, and leave off am or pm where it seems obvious. It is obvious
+// from the first time of the day, if the rest follow within 12 hours.
+test "hours are read as they were meant or refused, whichever of am and pm are left off" (
+  first: FirstTime,
+  stretches: [Stretch; 3],
+  is_left_off: [Bool; 4],
+  has_break: Bool,
+) {
+  var times: List<Int> = [first]
+  for stretch in stretches { times.push(times[times.size - 1] + stretch) }
+
+  // Every shift starts on the day that's named.
+  if not has_break or times[2] >= 1440 { times.remove_range(1, 3) }
+
+  var in_full = "Mon", shortened = "Mon", is_same_on_both_clocks = true
+  for i, time in times {
+    separator = if i % 2 == 0 { " " } else { "-" }
+    full = twelve_hour(time)
+    is_morning = 60 <= time % 1440 < 13 * 60
+    is_short = is_left_off[i] and (i > 0 or is_morning or not is_left_off[1])
+    in_full.add(separator + full)
+    shortened.add(separator + if is_short { full[..full.size - 2].pad_start(5, '0') } else { full })
+    if is_short and not is_morning { is_same_on_both_clocks = false }
+  }
+
+  if is_same_on_both_clocks {
+    expect parse(shortened) == parse(in_full)
+  } else {
+    expect parse(shortened) fails BadHours { .. }
+  }
+}
+
 test "malformed hours are refused" {
   text = each(
     "",
