@@ -33,8 +33,10 @@
 - No key goes back or repeats a menu. What follows silence or a wrong key is up to the phone system.
 - Ids, labels and topics are compared without regard to case. Two services can't share a label, and a
   label can't be a topic's name, unless it's that topic's only service.
-- Hours that could be misread, such as `9:00-5:00` and `09:00-05:00`, are refused. An office is closed
-  at its closing minute. Times are on the city's own clock.
+- Hours that seem to lack an am or a pm are refused, such as `9:00-5:00`, `09:00-05:00`, `6pm-11:30`
+  and `08:00-12:00 01:00-05:00`. So a shift of over 12 hours has to be plainly on one clock, as
+  `7am-10pm` and `07:00-22:00` are.
+- An office is closed at its closing minute. Times are on the city's own clock.
 - A catalog is refused if, at some minute, a call's fallbacks run out or go in a circle. So is one with
   a `(fallback only)` row that no fallback names.
 - A call volume is a whole number from 0 to a billion.

@@ -106,7 +106,15 @@ fn Hours.text(self) -> Text {
 fn Clause.text(self) -> Text {
   range = "{days[@first_day]}-{days[(@first_day + @more_days) % 7][..3]}"
   other = @other_day.map(day => ",{days[day]}") else ""
-  "{range}{other} {@shifts.map(shift => shift.text()).join(" ")}"
+  var shifts = copy @shifts[..]
+  if shifts.size == 2 and shifts[1].could_lack_pm_after(shifts[0]) { shifts[1].is_am_or_pm = true }
+  "{range}{other} {shifts.map(shift => shift.text()).join(" ")}"
+}
+
+// On the 24-hour clock, a morning shift that's listed after a later one is refused as unclear.
+fn Shift.could_lack_pm_after(self, earlier: Shift) -> Bool {
+  is_earlier_over = earlier.opens.minutes() < earlier.closes.minutes() <= @opens.minutes()
+  not is_earlier_over and [@opens, @closes].all(time => 1 <= time.hour <= 12)
 }
 
 fn Shift.text(self) -> Text {

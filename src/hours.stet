@@ -34,6 +34,11 @@ fn Shift.covers(self, starts_on: Day, minute: Minute) -> Bool {
   (today == starts_on and time >= @opens) or (today == starts_on.next() and time < @closes)
 }
 
+// When the shift closes, in minutes since the start of the day on which it opens.
+fn Shift.end(self) -> Int {
+  if @closes < @opens { @closes + minutes_per_day } else { @closes }
+}
+
 pub fn parse(text: Str) -> Hours {
   lower = text.trim().lower_ascii()
   if lower == "closed" { return Hours { clauses: [] } }
@@ -51,7 +56,7 @@ fn parse_clause(text: Str) -> Clause {
   spaced = text.replace(",", " ")
   for word in spaced.words() {
     if word[0].is_digit() {
-      shifts.push(parse_shift(word))
+      shifts.push(parse_shift(word, shifts.last()))
     } else if shifts.is_empty() {
       for day in parse_days(word) { days.push_unique(day) }
     } else {
@@ -86,7 +91,7 @@ fn parse_day(word: Str) -> Day {
     else fail BadHours { reason: "\"{word}\" isn't a day, such as Mon" }
 }
 
-fn parse_shift(word: Str) -> Shift {
+fn parse_shift(word: Str, previous: Shift?) -> Shift {
   (from, some(until)) = word.cut('-') else fail not_a_shift(word)
   opens = parse_time(from) else fail not_a_shift(word)
   closes = parse_time(until) else fail not_a_shift(word)
@@ -95,13 +100,31 @@ fn parse_shift(word: Str) -> Shift {
     fail BadHours { reason: "\"{word}\" is unclear: for a whole day, write 00:00-24:00" }
   }
 
-  // Whoever writes 09:00-05:00 probably means nine to five. Reading it as an overnight shift would
-  // send callers to an empty office all night.
-  if 60 <= closes < opens < 13 * 60 and not until.ends_with("m") {
+  // Whoever writes 09:00-05:00, 6pm-11:30 or 08:00-12:00 01:00-05:00 has probably left off a pm.
+  // Taking them at their word would send callers to an empty office all night.
+  shift = Shift { opens, closes: if closes == 0 { minutes_per_day } else { closes } }
+  is_long = shift.end() - opens > 12 * 60
+  is_out_of_order = previous is some(earlier) and opens < earlier.end()
+  is_unclear = match (notation(from, opens), notation(until, closes)) {
+    (:either, :either) => is_long or is_out_of_order
+    (:either, :twelve_hour) | (:twelve_hour, :either) => is_long
+    else => false
+  }
+
+  if is_unclear {
     fail BadHours { reason: "\"{word}\" is unclear: write it with am and pm" }
   }
 
-  Shift { opens, closes: if closes == 0 { minutes_per_day } else { closes } }
+  shift
+}
+
+// Which clock a time was written on: 5pm, 17:00, or 05:00, which could be on either.
+type Notation = twelve_hour | twenty_four_hour | either
+
+fn notation(text: Str, time: TimeOfDay) -> Notation {
+  if text.ends_with("m") { return :twelve_hour }
+
+  if 60 <= time < 13 * 60 { :either } else { :twenty_four_hour }
 }
 
 fn not_a_shift(word: Str) -> BadHours {
