@@ -94,6 +94,20 @@ test "hours are read as they were meant or refused, whichever of am and pm are l
   }
 }
 
+test "a day whose hours contradict each other is refused" {
+  text = each(
+    "Mon-Fri 8am-5pm; Fri 8am-12pm",
+    "Mon-Fri 8am-5pm; Wed 10am-7pm",
+    "Fri 8am-12pm; Mon-Fri 8am-5pm",
+    "Mon-Fri 8am-12pm 1pm-5pm; Fri 8am-12pm",
+    "Sat-Sun 9am-5pm; Sun-Tue 9am-1pm",
+    "daily 00:00-24:00; Sun 9am-5pm",
+    "daily 6pm-2am; Sun 6pm-12am",
+    "Mon-Fri 8am-12am 1pm-5pm",
+  )
+  expect parse(text) fails BadHours { .. }
+}
+
 test "malformed hours are refused" {
   text = each(
     "",
