@@ -108,6 +108,49 @@ test "a day whose hours contradict each other is refused" {
   expect parse(text) fails BadHours { .. }
 }
 
+data Span { start: Start, length: Length }
+
+fn Span.text(self) -> Text { "{twelve_hour(@start)}-{twelve_hour(@start + @length)}" }
+
+fn Span.shares_time_with(self, other: Span) -> Bool {
+  max(@start, other.start) < min(@start + @length, other.start + other.length)
+}
+
+fn week_of(text: Str) -> List<Bool> {
+  hours = parse(text)
+  List.filled_by(10_080, minute => hours.is_open(minute))
+}
+
+// A reader takes Wednesday's own hours as extra ones if they're at another time of day, and
+// otherwise as all that Wednesday has.
+test "a day's own hours are read as a person would read them, or refused" (
+  usual: Span,
+  own: Span,
+  is_listed_first: Bool,
+) {
+  var clauses: List<Text> = ["Mon-Fri {usual.text()}", "Wed {own.text()}"]
+  if is_listed_first { clauses.reverse() }
+
+  replaced = week_of("Mon-Tue,Thu-Fri {usual.text()}; Wed {own.text()}")
+  wednesday = week_of("Wed {usual.text()}")
+  both = List.filled_by(10_080, minute => replaced[minute] or wednesday[minute])
+  meant = if own.shares_time_with(usual) { replaced } else { both }
+  if meant == both {
+    expect week_of(clauses.join("; ")) == meant
+  } else {
+    expect parse(clauses.join("; ")) fails BadHours { .. }
+  }
+}
+
+test "two shifts on one day are refused just when they overlap" (first: Span, second: Span) {
+  text = "Mon {first.text()} {second.text()}"
+  if first.shares_time_with(second) {
+    expect parse(text) fails BadHours { .. }
+  } else {
+    expect open_minutes(text) == first.length + second.length
+  }
+}
+
 test "malformed hours are refused" {
   text = each(
     "",
