@@ -36,6 +36,9 @@
 - Hours that seem to lack an am or a pm are refused, such as `9:00-5:00`, `09:00-05:00`, `6pm-11:30`
   and `08:00-12:00 01:00-05:00`. So a shift of over 12 hours has to be plainly on one clock, as
   `7am-10pm` and `07:00-22:00` are.
+- A day that's named twice has both sets of hours, as in `Mon-Fri 8am-5pm; Wed 6pm-8pm`. If they overlap,
+  they're refused, unless the day's own hours only lengthen the usual ones, as `Wed 8am-7pm` would, or
+  last all day. So write `Mon-Thu 8am-5pm; Fri 8am-12pm` for an office that closes early on Fridays.
 - An office is closed at its closing minute. Times are on the city's own clock.
 - A catalog is refused if, at some minute, a call's fallbacks run out or go in a circle. So is one with
   a `(fallback only)` row that no fallback names.

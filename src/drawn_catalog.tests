@@ -89,18 +89,57 @@ pub fn Drawing.csv(self, limit: Int) -> Text {
     }
 
     pin = pins.get(i)?.map(key => key.symbol).join("") else ""
-    text.add("s{i},{topic},label {i},{row.calls},10{i},\"{row.hours.text()}\",{fallback},{pin}\n")
+    text.add("s{i},{topic},label {i},{row.calls},10{i},\"{row.hours_text()}\",{fallback},{pin}\n")
   }
 
   text
 }
 
-fn Hours.text(self) -> Text {
-  match self {
+fn Row.hours_text(self) -> Text {
+  match @hours {
+    :weekly(clauses) if has_overlap(clauses) => day_by_day(@open_minutes())
     :weekly(clauses) => clauses.map(clause => clause.text()).join("; ")
     :always => "always"
     :closed => "closed"
   }
+}
+
+// Whether two shifts that start on the same day share a minute. Such hours may be refused.
+fn has_overlap(clauses: [Clause]) -> Bool {
+  for day in 0..7 {
+    shifts = clauses.filter(clause => clause.has_day(day)).flat_map(clause => clause.shifts)
+    var is_open = List.filled(week, false), total = 0
+    for shift in shifts {
+      var alone = List.filled(week, false)
+      shift.mark_open(edit alone, day)
+      shift.mark_open(edit is_open, day)
+      total += alone.count(open => open)
+    }
+
+    if is_open.count(open => open) < total { return true }
+  }
+
+  false
+}
+
+// Writes the hours with a clause for each stretch of each day.
+fn day_by_day(is_open: [Bool]) -> Text {
+  var clauses = List<Text>(), start = 0
+  for end in 1..=week {
+    if end % 1440 != 0 and is_open[end] == is_open[start] { continue }
+    if is_open[start] {
+      shift = Shift { opens: Time.of(start), closes: Time.of(end), is_am_or_pm: true }
+      clauses.push("{days[start / 1440]} {shift.text()}")
+    }
+
+    start = end
+  }
+
+  clauses.join("; ")
+}
+
+fn Clause.has_day(self, day: Int) -> Bool {
+  (day + 7 - @first_day) % 7 <= @more_days or @other_day == day
 }
 
 fn Clause.text(self) -> Text {
@@ -127,6 +166,8 @@ fn Shift.text(self) -> Text {
   [@opens, @closes].map(time => "{time.hour.zero_pad(2)}:{time.minute.zero_pad(2)}").join("-")
 }
 
+fn Time.of(minute: Int) -> Time { Time { hour: minute / 60 % 24, minute: minute % 60 } }
+
 fn Time.minutes(self) -> Int { @hour * 60 + @minute }
 
 fn Time.am_or_pm(self) -> Text {
@@ -143,6 +184,14 @@ pub fn mark_open(edit is_open: List<Bool>, day: Int, opens: Int, closes: Int) {
   }
 }
 
+fn Shift.mark_open(self, edit is_open: List<Bool>, day: Int) {
+  if @opens == @closes {
+    mark_open(edit is_open, day, 0, 0)
+  } else {
+    mark_open(edit is_open, day, @opens.minutes(), @closes.minutes())
+  }
+}
+
 pub fn Row.is_never_open(self) -> Bool { @hours is :closed }
 
 // For each minute of the week, whether the row's office is open.
@@ -151,17 +200,8 @@ pub fn Row.open_minutes(self) -> List<Bool> {
   var is_open = List.filled(week, false)
   for clause in clauses {
     for day in 0..7 {
-      if (day + 7 - clause.first_day) % 7 > clause.more_days and clause.other_day != day {
-        continue
-      }
-
-      for shift in clause.shifts {
-        if shift.opens == shift.closes {
-          mark_open(edit is_open, day, 0, 0)
-        } else {
-          mark_open(edit is_open, day, shift.opens.minutes(), shift.closes.minutes())
-        }
-      }
+      if not clause.has_day(day) { continue }
+      for shift in clause.shifts { shift.mark_open(edit is_open, day) }
     }
   }
 

@@ -39,6 +39,11 @@ fn Shift.end(self) -> Int {
   if @closes < @opens { @closes + minutes_per_day } else { @closes }
 }
 
+// The minutes that two shifts have in common, if they open on the same day.
+fn Shift.overlap(self, other: Shift) -> Int {
+  max(min(@end(), other.end()) - max(@opens, other.opens), 0)
+}
+
 pub fn parse(text: Str) -> Hours {
   lower = text.trim().lower_ascii()
   if lower == "closed" { return Hours { clauses: [] } }
@@ -47,8 +52,29 @@ pub fn parse(text: Str) -> Hours {
   }
 
   var clauses = List<Clause>()
-  for part in lower.split(';') { clauses.push(parse_clause(part)) }
+  for part in lower.split(';') {
+    clause = parse_clause(part)
+    for earlier in clauses {
+      day = clause.days.first_where(day => earlier.days.has(day)) else continue
+      if clause.seems_to_shorten(earlier) or earlier.seems_to_shorten(clause) {
+        fail BadHours { reason: "{day.short} has two sets of hours that overlap: give it just one" }
+      }
+    }
+
+    clauses.push(clause)
+  }
+
   Hours { clauses }
+}
+
+// Clauses add up. But whoever writes "Mon-Fri 8am-5pm; Fri 8am-12pm" means the second to replace
+// the first, and adding them would send Friday afternoon's callers to an empty office.
+fn Clause.seems_to_shorten(self, usual: Clause) -> Bool {
+  is_more_general = @days.size > usual.days.size and usual.days.all(day => @days.has(day))
+  if is_more_general or @shifts.has(whole_day) { return false }
+
+  kept = @shifts.sum(own => usual.shifts.sum(shift => shift.overlap(own)))
+  0 < kept < usual.shifts.sum(shift => shift.end() - shift.opens)
 }
 
 fn parse_clause(text: Str) -> Clause {
@@ -56,7 +82,12 @@ fn parse_clause(text: Str) -> Clause {
   spaced = text.replace(",", " ")
   for word in spaced.words() {
     if word[0].is_digit() {
-      shifts.push(parse_shift(word, shifts.last()))
+      shift = parse_shift(word, shifts.last())
+      if shifts.any(earlier => earlier.overlap(shift) > 0) {
+        fail BadHours { reason: "\"{word}\" overlaps an earlier time: check each am and pm" }
+      }
+
+      shifts.push(shift)
     } else if shifts.is_empty() {
       for day in parse_days(word) { days.push_unique(day) }
     } else {

@@ -18,7 +18,9 @@ test open_minutes {
   "monday, WED 08:00-12:00, 1pm-4:30pm"  => 900
   "Fri-Mon 12pm-12am"                    => 2880
   "Sat 12am-1am; Sun 9am-5am"            => 1260
-  "Mon-Fri 08:00-17:00; Wed 16:00-19:00" => 2820
+  "Mon-Fri 08:00-17:00; Wed 17:00-19:00" => 2820
+  "Mon-Fri 8am-5pm; Wed 8am-7pm"         => 2820
+  "daily 10pm-6am; Sat-Sun 00:00-24:00"  => 5280
 }
 
 test "an office is open at its opening minute and closed at its closing minute" {
@@ -98,6 +100,7 @@ test "a day whose hours contradict each other is refused" {
   text = each(
     "Mon-Fri 8am-5pm; Fri 8am-12pm",
     "Mon-Fri 8am-5pm; Wed 10am-7pm",
+    "Mon-Fri 08:00-17:00; Wed 16:00-19:00",
     "Fri 8am-12pm; Mon-Fri 8am-5pm",
     "Mon-Fri 8am-12pm 1pm-5pm; Fri 8am-12pm",
     "Sat-Sun 9am-5pm; Sun-Tue 9am-1pm",
