@@ -30,6 +30,10 @@ test "a spreadsheet's export is read, whatever its order and extra columns" {
     == [Service { label: "an operator", topic: "help", calls: 5, pin: [:zero], office: 0 }]
 }
 
+test "two extra columns may have the same heading" {
+  expect parse("notes,Notes,notes,{heading}x,y,z,{potholes}") == parse(heading + potholes)
+}
+
 // Returns what's wrong with a row that follows the one for potholes.
 fn problem_with(row: Str) -> Text {
   problems_in("{heading}{potholes}{row}").join("\n").trim_prefix("line 3: ")
