@@ -34,6 +34,26 @@ test "two extra columns may have the same heading" {
   expect parse("notes,Notes,notes,{heading}x,y,z,{potholes}") == parse(heading + potholes)
 }
 
+const other_headings = ["notes", "Notes", " notes", "", " ", "pins", "old id"]
+type OtherHeading = Int where 0 <= it < 7
+type Position = Int where 0 <= it <= 8
+
+test "no extra columns change the catalog" (extras: List<(Position, OtherHeading)>) {
+  var headings = heading.trim().split(',').list(), cells = potholes.trim().split(',').list()
+  for (position, other) in extras {
+    headings.insert(position, other_headings[other])
+    cells.insert(position, "1")
+  }
+
+  expect parse("{headings.join(",")}\n{cells.join(",")}") == parse(heading + potholes)
+}
+
+test "a column that's needed can't be there twice" {
+  column = each(columns)
+  expect problems_in("{column.upper_ascii()},{heading}1,{potholes}")
+    == ["line 1: two columns have the same name"]
+}
+
 // Returns what's wrong with a row that follows the one for potholes.
 fn problem_with(row: Str) -> Text {
   problems_in("{heading}{potholes}{row}").join("\n").trim_prefix("line 3: ")
