@@ -61,34 +61,48 @@ pub fn parse(text: Str) -> Catalog {
   Catalog { services, offices }
 }
 
+// `csv.named_reader` won't do, since it refuses a repeated heading even on columns that we ignore.
 fn read_rows(text: Str) -> List<Row> {
-  var reader = csv.named_reader(text, csv.guess_separator(text))
-  reader.rename_columns(name => name.trim().lower_ascii())
-  missing = columns.filter(column => not reader.names.has(column))
-  if not missing.is_empty() { fail refusal("the heading row lacks: {missing.join(", ")}") }
-
+  var reader = csv.reader(text, csv.guess_separator(text))
+  headings = read_headings(edit reader)
   var rows = List<Row>()
   while reader.next() {
+    if reader.row.size != headings.size {
+      fail csv.ParseError { line: reader.line, kind: :wrong_cell_count }
+    }
+
     if reader.row.all(text_of_cell => text_of_cell.is_blank()) { continue }
     rows.push(Row {
       line: reader.line,
-      id: cell(reader, "id"),
-      topic: cell(reader, "topic"),
-      label: cell(reader, "label"),
-      calls: cell(reader, "calls"),
-      phone: cell(reader, "phone"),
-      hours: cell(reader, "hours"),
-      fallback: cell(reader, "fallback"),
-      pin: cell(reader, "pin"),
+      id: cell(reader, headings, "id"),
+      topic: cell(reader, headings, "topic"),
+      label: cell(reader, headings, "label"),
+      calls: cell(reader, headings, "calls"),
+      phone: cell(reader, headings, "phone"),
+      hours: cell(reader, headings, "hours"),
+      fallback: cell(reader, headings, "fallback"),
+      pin: cell(reader, headings, "pin"),
     })
   }
 
   rows
 }
 
+fn read_headings(edit reader: csv.Reader) -> List<Text> {
+  _ = reader.next()  // An empty file leaves the row empty, so that every column is missing.
+  headings = reader.row.map(heading => heading.trim().lower_ascii())
+  missing = columns.filter(column => not headings.has(column))
+  if not missing.is_empty() { fail refusal("the heading row lacks: {missing.join(", ")}") }
+  if columns.any(column => headings.count(heading => heading == column) > 1) {
+    fail csv.ParseError { line: reader.line, kind: :duplicate_column }
+  }
+
+  headings
+}
+
 // Returns a cell as one line, with single spaces between its words.
-fn cell(reader: csv.Reader, column: Str) -> Text {
-  text = reader.get(column) else panic("the headings were checked")
+fn cell(reader: csv.Reader, headings: [Text], column: Str) -> Text {
+  text = reader.row[headings.find(column) else panic("the headings were checked")]
   if text.char_list().any(char => char.is_unsafe_to_print() and not char.is_space()) {
     fail refusal("line {reader.line}: {column}: has a control character")
   }

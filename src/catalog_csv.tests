@@ -90,4 +90,6 @@ test "a file that isn't a catalog is refused" {
   expect problems_in(heading.replace("pin", "pinned")) == ["the heading row lacks: pin"]
   expect problems_in("").size == 1
   expect problems_in("{heading}a,b\n")[0].starts_with("line 2")
+  expect problems_in("{heading}a,t,l,1,1,closed,message Sorry, no.,\n")
+    == ["line 2: a row has a different number of cells than the header"]
 }
