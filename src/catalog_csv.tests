@@ -80,6 +80,13 @@ test problem_with {
   "a,(fallback only),l,,1,always,,"  => "this row is in no menu, and no fallback transfers to it"
 }
 
+test "nothing may sound like the pound key" {
+  expect problem_with("a,More options,l,1,1,always,,")
+    == "topic: \"More options\" is what the pound key offers, so the two would sound alike"
+  expect problem_with("a,t,more options,1,1,always,,")
+    == "label: \"more options\" is what the pound key offers, so the two would sound alike"
+}
+
 test "every wrong row is reported" {
   expect problems_in("{heading},t,l,1,1,always,,\n{potholes}b,t,,1,1,always,,\n")
     == ["line 2: id: can't be blank", "line 4: label: can't be blank"]
