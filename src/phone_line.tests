@@ -1,4 +1,5 @@
 import ./catalog_csv
+import ./wording
 
 fn problems_in(rows: Str) -> List<Text> {
   catalog = catalog_csv.parse("id,topic,label,calls,phone,hours,fallback,pin\n{rows}")
@@ -19,4 +20,22 @@ test "two offices that cover for each other can't leave a gap" {
   expect problems_in("{day_desk}b,t,mice,1,2,daily 8pm-7am,transfer a,") == [
     "a call about \"rats\" on Mon 07:00 has nowhere to go: its fallbacks go in a circle of closed offices",
   ]
+}
+
+const names = ["rats", "Rats", "mice", "pests", "bins", wording.more_options, "More Options"]
+type Name = Int where 0 <= it < 7
+
+// Staff add rows one at a time, with names that often clash, and take back any that's refused.
+test "no menu has two choices that sound alike" (rows: List<(Name, Name, u8)>, limit: ChoiceLimit) {
+  var text = "id,topic,label,calls,phone,hours,fallback,pin\n"
+  for i in 0..limit { text.add("d{i},desk {i},desk {i},0,1,always,,\n") }
+
+  for i, (topic, label, calls) in rows {
+    row = "s{i},{names[topic]},{names[label]},{calls},1,always,,\n"
+    catalog = catalog_csv.parse(text + row) catch Refusal(_) { continue }
+    text.add(row)
+    for menu in layout.design(catalog.services, limit, Pace { words_per_minute: 150 }).menus {
+      expect Set.of(menu.map(choice => choice.label.lower_ascii())).size == menu.size
+    }
+  }
 }
