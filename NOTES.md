@@ -32,7 +32,7 @@
 - Pins that clash, or that fill a menu which needs another choice, are refused.
 - No key goes back or repeats a menu. What follows silence or a wrong key is up to the phone system.
 - Ids, labels and topics are compared without regard to case. Two services can't share a label, and a
-  label can't be a topic's name, unless it's that topic's only service.
+  label can't be a topic's name, unless it's that topic's only service. Neither can be "more options".
 - Hours that seem to lack an am or a pm are refused, such as `9:00-5:00`, `09:00-05:00`, `6pm-11:30`
   and `08:00-12:00 01:00-05:00`. So a shift of over 12 hours has to be plainly on one clock, as
   `7am-10pm` and `07:00-22:00` are.

@@ -4,6 +4,7 @@ import unicode
 import ./catalog { Calls, Catalog, Fallback, Office, Refusal, Service, refusal }
 import ./hours
 import ./keypad { Key }
+import ./wording
 
 // Other columns are ignored. So even `pin` is required, or a misspelled heading would lose the
 // pins.
@@ -145,6 +146,17 @@ fn Names.check(self, row: Row, index: Size) {
 
   if @topics.get(label) is some(topic) and topic.rows != [index] {
     fail BadRow { reason: "label: \"{row.label}\" is also a topic, so the two would sound alike" }
+  }
+
+  check_unlike_pound("topic", row.topic)
+  check_unlike_pound("label", row.label)
+}
+
+fn check_unlike_pound(column: Str, name: Str) {
+  if unicode.name_key(name) == unicode.name_key(wording.more_options) {
+    fail BadRow {
+      reason: "{column}: \"{name}\" is what the pound key offers, so the two would sound alike",
+    }
   }
 }
 
