@@ -128,6 +128,19 @@ test "the script has each clip that a flow plays, once, and no other" with scena
   })
 }
 
+// Such as one that's given as --greeting "$(cat greeting.txt)".
+test "a greeting of several lines is one line of the script" with scenarios {
+  with_town(() => {
+    line_break = each("\n", "\r\n", "\n\n  ", "\u{2028}")
+    greeting = "Hello.{line_break}In an emergency, dial 9 1 1.\n"
+    expect run_command("town.csv --out line --greeting '{greeting}'").exit_code == 0
+    flow = read_json("line/flows/period-01.json")
+    clip = flow.at("greeting").item(0).at("clip").text()
+    script = read_file("line/script.txt") else ""
+    expect script.contains("\n{clip}  Hello. In an emergency, dial 9 1 1.\n")
+  })
+}
+
 fn write_town_with_no_night_crew() {
   write_file("cut.csv", town.replace("Mon-Fri 5pm-11pm", "closed"))
 }
