@@ -42,6 +42,7 @@
 - An office is closed at its closing minute. Times are on the city's own clock.
 - A catalog is refused if, at some minute, a call's fallbacks run out or go in a circle. So is one with
   a `(fallback only)` row that no fallback names.
+- Line breaks and runs of spaces, in a cell or in the greeting, count as one space.
 - A call volume is a whole number from 0 to a billion.
 - The menus are printed before the files are written. If they can't be printed, nothing is written.
 - An output folder that holds any file but this program's is refused, so keep recordings elsewhere.

@@ -6,6 +6,7 @@ import cli
 import file_trees
 import io
 import system
+import unicode
 import ./catalog { Refusal }
 import ./catalog_csv
 import ./listening { Pace, WordsPerMinute }
@@ -38,7 +39,7 @@ data Options {
   greeting: Greeting = "Thank you for calling. If this is an emergency, hang up and dial 9 1 1.",
 }
 
-type Greeting = Text where not it.is_blank(), "can't be blank"
+type Greeting = Text where not unicode.trim(it).is_empty(), "can't be blank"
 
 Options is cli.Cli { catalog as "CATALOG", out as "--out FOLDER" }
 
@@ -50,7 +51,8 @@ fn run(options: Options) {
 
   catalog = catalog_csv.parse(io.read_text(options.catalog.path()))
   pace = Pace { words_per_minute: options.words_per_minute }
-  settings = Settings { limit: options.max_choices, pace, greeting: options.greeting }
+  greeting = unicode.words(options.greeting).join(" ")  // A clip is one line of the script.
+  settings = Settings { limit: options.max_choices, pace, greeting }
   line = phone_line.build(catalog, settings)
   for warning in outline.warnings(line.plan, catalog.services) {
     io.print_error("phone-menus: warning: {warning}")

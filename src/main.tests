@@ -67,6 +67,7 @@ test "a missing file or a wrong option exits with 2" with scenarios {
     expect run_command("town.csv --max-choices 1").exit_code == 2
     expect run_command("town.csv --max-choices 10").exit_code == 2
     expect run_command("town.csv --words-per-minute 0").exit_code == 2
+    expect run_command("town.csv --greeting ' \u{a0}'").exit_code == 2
   })
 }
 
