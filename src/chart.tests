@@ -40,6 +40,13 @@ test "the index ignores a label's article" {
     .contains("bills &amp; &lt;fees&gt; 2 2\na water leak 2 1\n")
 }
 
+test "the index ignores accents" {
+  labels: List<Text> = ["árboles", "bins", "the Élan arts center", "events", "zoning"]
+  rows = labels.reversed().map(label => "{label},t,{label},1,1,always,,\n").join("")
+  written = written_files("id,topic,label,calls,phone,hours,fallback,pin\n{rows}", 5)
+  expect rows_under(written, "Services from A to Z").map(item => copy item[0]) == labels
+}
+
 // Returns the cells of each row or list item under a heading, or nothing if there's no such
 // heading.
 fn rows_under(written: [File], heading: Str) -> List<List<Text>> {
