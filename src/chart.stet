@@ -1,7 +1,7 @@
 // The chart for operators: one page to print, with every service's keys, number, hours and
 // fallback.
 import markup
-import unicode
+import text_search
 import ./catalog { Catalog, Office }
 import ./keypad
 import ./outline { Line }
@@ -92,10 +92,10 @@ fn index(lines: [Line]) -> List<Html> {
   items
 }
 
-// An operator looks for "a towed car" under T.
+// An operator looks for "a towed car" under T, and for "árboles" under A.
 fn sort_key(label: Str) -> Text {
-  lower = unicode.lower(label)
-  if lower.cut(' ') is ("a" | "an" | "the" | "your", some(rest)) { rest } else { lower }
+  plain = text_search.fold(label)
+  if plain.cut(' ') is ("a" | "an" | "the" | "your", some(rest)) { rest } else { plain }
 }
 
 fn period_rows(catalog: Catalog, timetable: Timetable) -> List<Html> {
