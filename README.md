@@ -33,7 +33,7 @@ The catalog is a CSV file in UTF-8, with these eight columns in any order. Other
 | `label` | The words in "For …, press one." A topic is spoken in the same way. |
 | `calls` | Its call volume over any span of time, the same for every row. |
 | `phone` | The number to transfer to. |
-| `hours` | `always`, `closed`, or days and times: `Mon-Fri 8am-12pm 1pm-5:30pm; Sat,Sun 09:00-13:00`. `daily 10pm-6am` runs overnight. |
+| `hours` | `always`, `closed`, or days and times: `Mon-Fri 8am-12pm 1pm-5:30pm; Sat,Sun 09:00-13:00`. `daily 10pm-6am` runs overnight. A day that's named twice has both sets of hours. |
 | `fallback` | `message TEXT`, `voicemail NUMBER` or `transfer ID`. If that office is closed too, its own fallback is used. It can be blank if the office is always open. |
 | `pin` | Blank, or the keys that it has to keep: `0` is on the main menu, and `2 1` is key 1 in a topic at key 2. |
 
@@ -62,20 +62,23 @@ choices, and every pin leads to its service. It's proved that no flow is built w
 If the check failed, the program would stop with a panic. That it always passes is only tested.
 
 **Proved,** of the flows and the schedule before they're written as JSON:
-- A service has the same keys in every flow.
+- A service has the same keys in every flow. That the voice names those keys is only tested.
 - Every minute of the week belongs to exactly one flow.
 - A flow only transfers to the number of an office that's open at every minute when that flow answers.
+  If two rows share a number, it's enough that one of them is open.
 - A service whose office is open is always transferred to that office.
 - A closed office's caller gets the first open office, mailbox or message in its chain of fallbacks,
   however long that is. A message is played in its own words, as the last thing before hanging up.
-- Once its rows have been read, a catalog with no pins is refused only if some call, at some minute,
-  has nowhere to go. So is one with pins, if its menus could be laid out.
+- Once its rows have been read, a catalog is refused only because of its pins, or because some call,
+  at some minute, has nowhere to go. That a refusal of pins is fair is only tested.
 
 **Proved,** of the whole command: its only change to any file is to replace a folder, after the line
-has been built and a search for other people's files in that folder has found none. Once the folder is
-saved, the run doesn't fail. The search itself is only tested.
+has been built and a search for other people's files in that folder has found none. Once the save has
+reported success, the run doesn't fail. The search and the save themselves are only tested.
 
-The proofs begin with the catalog as it was read, and don't rule out a panic.
+The proofs begin with the catalog as it was read, and don't rule out a panic. They take two small
+functions on trust, which are only tested: the one that follows keys through the menus, and the one
+that puts an office's shifts together to say whether it's open.
 
 **Only tested:**
 - *Reading the catalog, and writing the files.* Tests dial every key in the written flows of generated
@@ -83,6 +86,9 @@ The proofs begin with the catalog as it was read, and don't rule out a panic.
   minute. Each call's keys, words and ending, and the opening hours that it speaks, are compared with
   a plain model. The chart and the script are compared with the flows, as are the sample city's
   printed keys. No test looks at the chart in a browser.
+- *That hours are read as they were meant, or refused.* Generated days have am or pm left off any of
+  their times, or two sets of hours. NOTES.md's open questions have two slips that still pass.
+- *That no two choices in a menu have the same words,* with names that are drawn to clash.
 - *That pins are refused only when no menus could keep them.* Freely chosen pins, for up to 16
   services, are compared with a count of the room in each menu.
 - *That a service is read before its own topic,* or else is named in a warning. This is compared with
