@@ -4,6 +4,7 @@ import unicode
 import ./catalog { Calls, Catalog, Fallback, Office, Refusal, Service, refusal }
 import ./hours
 import ./keypad { Key }
+import ./sheet { BadRow, MissingColumns, Sheet }
 import ./wording
 
 // Other columns are ignored. So even `pin` is required, or a misspelled heading would lose the
@@ -24,8 +25,6 @@ data Row {
   fallback: Text,
   pin: Text,
 }
-
-data BadRow { reason: Text }
 
 pub fn parse(text: Str) -> Catalog {
   rows = read_rows(text) catch csv.ParseError(e) {
@@ -62,53 +61,28 @@ pub fn parse(text: Str) -> Catalog {
   Catalog { services, offices }
 }
 
-// `csv.named_reader` won't do, since it refuses a repeated heading even on columns that we ignore.
 fn read_rows(text: Str) -> List<Row> {
-  var reader = csv.reader(text, csv.guess_separator(text))
-  headings = read_headings(edit reader)
+  var sheet = Sheet.new(text, columns) catch MissingColumns(e) { fail refusal(e.reason) }
   var rows = List<Row>()
-  while reader.next() {
-    if reader.row.size != headings.size {
-      fail csv.ParseError { line: reader.line, kind: :wrong_cell_count }
-    }
-
-    if reader.row.all(text_of_cell => text_of_cell.is_blank()) { continue }
-    rows.push(Row {
-      line: reader.line,
-      id: cell(reader, headings, "id"),
-      topic: cell(reader, headings, "topic"),
-      label: cell(reader, headings, "label"),
-      calls: cell(reader, headings, "calls"),
-      phone: cell(reader, headings, "phone"),
-      hours: cell(reader, headings, "hours"),
-      fallback: cell(reader, headings, "fallback"),
-      pin: cell(reader, headings, "pin"),
-    })
+  while sheet.next() {
+    rows.push(read_row(sheet) catch e { fail refusal("line {sheet.line()}: {e.reason}") })
   }
 
   rows
 }
 
-fn read_headings(edit reader: csv.Reader) -> List<Text> {
-  _ = reader.next()  // An empty file leaves the row empty, so that every column is missing.
-  headings = reader.row.map(heading => heading.trim().lower_ascii())
-  missing = columns.filter(column => not headings.has(column))
-  if not missing.is_empty() { fail refusal("the heading row lacks: {missing.join(", ")}") }
-  if columns.any(column => headings.count(heading => heading == column) > 1) {
-    fail csv.ParseError { line: reader.line, kind: :duplicate_column }
+fn read_row(sheet: Sheet) -> Row {
+  Row {
+    line: sheet.line(),
+    id: sheet.cell("id"),
+    topic: sheet.cell("topic"),
+    label: sheet.cell("label"),
+    calls: sheet.cell("calls"),
+    phone: sheet.cell("phone"),
+    hours: sheet.cell("hours"),
+    fallback: sheet.cell("fallback"),
+    pin: sheet.cell("pin"),
   }
-
-  headings
-}
-
-// Returns a cell as one line, with single spaces between its words.
-fn cell(reader: csv.Reader, headings: [Text], column: Str) -> Text {
-  text = reader.row[headings.find(column) else panic("the headings were checked")]
-  if text.char_list().any(char => char.is_unsafe_to_print() and not char.is_space()) {
-    fail refusal("line {reader.line}: {column}: has a control character")
-  }
-
-  unicode.words(text).join(" ")
 }
 
 fn Row.is_in_menus(self) -> Bool { @topic.lower_ascii() != fallback_only }
