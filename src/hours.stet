@@ -82,12 +82,7 @@ fn parse_clause(text: Str) -> Clause {
   spaced = text.replace(",", " ")
   for word in spaced.words() {
     if word[0].is_digit() {
-      shift = parse_shift(word, shifts.last())
-      if shifts.any(earlier => earlier.overlap(shift) > 0) {
-        fail BadHours { reason: "\"{word}\" overlaps an earlier time: check each am and pm" }
-      }
-
-      shifts.push(shift)
+      shifts.push(parse_next_shift(word, shifts))
     } else if shifts.is_empty() {
       for day in parse_days(word) { days.push_unique(day) }
     } else {
@@ -100,6 +95,35 @@ fn parse_clause(text: Str) -> Clause {
   }
 
   Clause { days, shifts }
+}
+
+// Reads the times of a single date, such as "8am-12pm 1pm-5pm".
+pub fn parse_times(text: Str) -> List<Shift> {
+  var shifts = List<Shift>()
+  spaced = text.lower_ascii().replace(",", " ")
+  for word in spaced.words() {
+    shift = parse_next_shift(word, shifts)
+    if shift.closes < shift.opens {
+      fail BadHours { reason: "\"{word}\" runs past midnight: give the next date its own row" }
+    }
+
+    shifts.push(shift)
+  }
+
+  if shifts.is_empty() {
+    fail BadHours { reason: "expected closed, usual or times, as in 8am-5pm" }
+  }
+
+  shifts
+}
+
+fn parse_next_shift(word: Str, shifts: [Shift]) -> Shift {
+  shift = parse_shift(word, shifts.last())
+  if shifts.any(earlier => earlier.overlap(shift) > 0) {
+    fail BadHours { reason: "\"{word}\" overlaps an earlier time: check each am and pm" }
+  }
+
+  shift
 }
 
 fn parse_days(word: Str) -> List<Day> {
