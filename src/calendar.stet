@@ -1,6 +1,8 @@
-// Holidays and other dates with special hours.
+// Holidays and other dates with special hours, and who is open on them.
 import time { Date }
-import ./hours { Shift }
+import ./catalog { Catalog }
+import ./hours { Hours, Shift }
+import ./week { MinuteOfDay, minutes_per_day }
 
 // The offices that a row is for. A topic is spelled as in the catalog's services.
 pub type Scope = all | topic(Text) | office(Size)
@@ -12,3 +14,67 @@ pub type RowHours = usual | times(List<Shift>)
 pub data Row { first: Date, last: Date, name: Text, scope: Scope, hours: RowHours }
 
 pub data Calendar { rows: List<Row> = [] }
+
+// One office's hours on one date, with an item for each minute. `changed_for` is the name of the
+// row that it follows, if that makes any minute differ from its weekly hours.
+pub data OfficeDay { is_open: List<Bool>, changed_for: Text? } where is_open.size == minutes_per_day
+
+// Every date that some row lists, once each and in order.
+pub fn Calendar.dates(self) -> List<Date> {
+  var dates = Set<Date>()
+  for row in @rows { dates.extend(row.first.through(row.last)) }
+  dates.keys().sorted()
+}
+
+fn Calendar.rows_on(self, date: Date) -> List<Row> {
+  @rows.filter(row => row.first <= date <= row.last)
+}
+
+// Returns the date's hours for each of the catalog's offices.
+pub fn Calendar.hours_on(self, date: Date, catalog: Catalog) -> List<OfficeDay> {
+  rows = @rows_on(date)
+  List.filled_by(catalog.offices.size, office => {
+    office_day(catalog.offices[office].hours, row_to_follow(rows, catalog, office), date)
+  })
+}
+
+fn row_to_follow(rows: [Row], catalog: Catalog, office: Size) -> Row? {
+  if rows.first_where(row => row.scope == :office(office)) is some(own) { return own }
+  if catalog.services.first_where(service => service.office == office) is some(service)
+      and rows.first_where(row => row.scope == :topic(service.topic)) is some(for_topic) {
+    return for_topic
+  }
+
+  rows.first_where(row => row.scope == :all)
+}
+
+fn office_day(weekly: Hours, followed: Row?, date: Date) -> OfficeDay {
+  usual = List.filled_by(minutes_per_day, minute => weekly.is_open(week.minute_on(date, minute)))
+  unchanged = OfficeDay { is_open: usual, changed_for: none }
+  row = followed else return unchanged
+  :times(shifts) = row.hours else return unchanged
+  is_own = row.scope is :office(_)
+  if not is_own and weekly.never_closes() { return unchanged }
+
+  is_open = List.filled_by(minutes_per_day, minute => {
+    (is_own or usual[minute]) and shifts.any(shift => shift.opens <= minute < shift.closes)
+  })
+
+  if is_open == usual { unchanged } else { OfficeDay { is_open, changed_for: row.name } }
+}
+
+// The times at which the office is open, in order, with none that touch.
+pub fn OfficeDay.shifts(self) -> List<Shift> {
+  var shifts = List<Shift>()
+  for minute, is_open in @is_open {
+    if not is_open { continue }
+
+    if shifts.last()?.closes == minute {
+      shifts[shifts.size - 1].closes = minute + 1
+    } else {
+      shifts.push(Shift { opens: minute, closes: minute + 1 })
+    }
+  }
+
+  shifts
+}

@@ -20,6 +20,17 @@ pub fn Hours.is_open(self, minute: Minute) -> Bool {
   })
 }
 
+// An office can only close when one of its shifts ends.
+pub fn Hours.never_closes(self) -> Bool {
+  @is_open(0) and @clauses.all(clause => {
+    clause.days.all(day => clause.shifts.all(shift => @is_open(shift.closing_minute(day))))
+  })
+}
+
+fn Shift.closing_minute(self, starts_on: Day) -> Minute {
+  (Int(starts_on) * minutes_per_day + @end()) % minutes_per_week
+}
+
 fn Shift.covers(self, starts_on: Day, minute: Minute) -> Bool {
   // Counting round the week from the shift's start, the minute comes before the shift has run out.
   spec since_start =

@@ -23,6 +23,18 @@ test open_minutes {
   "daily 10pm-6am; Sat-Sun 00:00-24:00"  => 5280
 }
 
+test "an office never closes if it's open at every minute, however that's written" {
+  text = each(
+    "always",
+    "closed",
+    "daily 8am-8pm 8pm-8am",
+    "daily 8am-8pm 8pm-7:59am",
+    "Mon-Sat 00:00-24:00; Sun 00:00-23:59",
+    "Mon 00:01-24:00; Tue-Sun 00:00-24:00",
+  )
+  expect parse(text).never_closes() == (open_minutes(text) == 10_080)
+}
+
 test "an office is open at its opening minute and closed at its closing minute" {
   hours = parse("Tue 8:30am-5pm")
   expect not hours.is_open(at(:tuesday, 8, 29)) and hours.is_open(at(:tuesday, 8, 30))
