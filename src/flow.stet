@@ -1,4 +1,4 @@
-// What the phone system does during one period of the week.
+// What the phone system does during one period of the week, or of a date with special hours.
 import codec
 import json { Json }
 import sha256
@@ -68,7 +68,14 @@ pub spec fn has_dead_end(catalog: Catalog, period: Period) -> Bool {
   }
 }
 
-pub fn of(catalog: Catalog, plan: Plan, period: Period, greeting: Str) -> Flow {
+// For each office, `spoken_hours` has the sentence that tells its callers when it's open.
+pub fn of(
+  catalog: Catalog,
+  plan: Plan,
+  period: Period,
+  spoken_hours: [Text?],
+  greeting: Str,
+) -> Flow {
   claim if succeeds { result.keypad_menus() == plan.menus }
   claim if succeeds {
     result.services.size == catalog.services.size and every i, service in catalog.services {
@@ -85,7 +92,7 @@ pub fn of(catalog: Catalog, plan: Plan, period: Period, greeting: Str) -> Flow {
       fail DeadEnd { service: index, reason }
     }
 
-    endings.push(ending(catalog.offices, service, destination))
+    endings.push(ending(catalog.offices, service, destination, spoken_hours[service.office]))
     destinations.push(destination)
   }
 
@@ -112,7 +119,7 @@ fn offer(choice: Choice, services: [Service], destinations: [Destination]) -> Pr
   prompt(wording.offer(choice.label, choice.key))
 }
 
-fn ending(offices: [Office], service: Service, destination: Destination) -> Ending {
+fn ending(offices: [Office], service: Service, destination: Destination, hours: Text?) -> Ending {
   office = offices[service.office]
   then: Action = match destination {
     :staff(answering) => :transfer(offices[answering].phone)
@@ -124,12 +131,12 @@ fn ending(offices: [Office], service: Service, destination: Destination) -> Endi
     return Ending { id: office.id, say: [prompt(wording.connecting)], then }
   }
 
-  Ending { id: office.id, say: explain_fallback(office, destination), then }
+  Ending { id: office.id, say: explain_fallback(hours, destination), then }
 }
 
-fn explain_fallback(office: Office, destination: Destination) -> List<Prompt> {
+fn explain_fallback(hours: Text?, destination: Destination) -> List<Prompt> {
   var say: List<Prompt> = [prompt(wording.office_closed)]
-  if wording.opening_hours(office.hours) is some(sentence) { say.push(prompt(sentence)) }
+  if hours is some(sentence) { say.push(prompt(sentence)) }
   say.push(match destination {
     :staff(_) => prompt(wording.connecting_elsewhere)
     :voicemail(_) => prompt(wording.leave_a_message)

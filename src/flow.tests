@@ -12,7 +12,8 @@ const town = """
 fn flow_when(is_open: [Bool]) -> Flow {
   catalog = catalog_csv.parse(town)
   plan = layout.design(catalog.services, 5, Pace { words_per_minute: 150 })
-  of(catalog, plan, Period { is_open }, "Hello.")
+  spoken_hours = catalog.offices.map(office => wording.opening_hours(office.hours))
+  of(catalog, plan, Period { is_open }, spoken_hours, "Hello.")
 }
 
 fn words(prompts: [Prompt]) -> Text { prompts.map(each_prompt => each_prompt.text).join(" ") }

@@ -6,6 +6,7 @@ import ./listening { Pace }
 import ./plan { ChoiceLimit, Plan }
 import ./timetable { Timetable }
 import ./week { Minute }
+import ./wording
 
 pub data Settings { limit: ChoiceLimit, pace: Pace, greeting: Text }
 
@@ -81,9 +82,10 @@ pub fn build(catalog: Catalog, settings: Settings) -> PhoneLine {
 
   menus = layout.design(catalog.services, settings.limit, settings.pace)
   times = timetable.of(catalog.offices)
+  spoken_hours = catalog.offices.map(office => wording.opening_hours(office.hours))
   var flows = List<Flow>()
   for index, period in times.periods {
-    flows.push(flow.of(catalog, menus, period, settings.greeting) catch dead_end {
+    flows.push(flow.of(catalog, menus, period, spoken_hours, settings.greeting) catch dead_end {
       prove every slot in times.slots {
         if slot.period == index {
           flow.has_dead_end(catalog, timetable.period_at(catalog.offices, slot.start))

@@ -1,5 +1,4 @@
 import ./catalog_csv
-import ./wording
 
 fn problems_in(rows: Str) -> List<Text> {
   catalog = catalog_csv.parse("id,topic,label,calls,phone,hours,fallback,pin\n{rows}")

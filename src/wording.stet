@@ -1,4 +1,5 @@
 // Every sentence that a caller hears, apart from the ones that staff write.
+import ./calendar { OfficeDay }
 import ./hours { Clause, Hours, Shift }
 import ./keypad { Key }
 import ./routing { Destination }
@@ -37,9 +38,18 @@ pub fn hours_words(hours: Hours) -> Text? {
   hours.clauses.map(clause => clause_words(clause)).join(", and ")
 }
 
-fn clause_words(clause: Clause) -> Text {
-  "{day_words(clause.days)} {clause.shifts.map(shift => shift_words(shift)).join(" and ")}"
+// What a closed office's callers hear of its hours, on a date that the calendar lists.
+pub fn hours_today(weekly: Hours, today: OfficeDay) -> Text? {
+  name = today.changed_for else return opening_hours(weekly)
+  shifts = today.shifts()
+  if shifts.is_empty() { return "It's closed today for {name}." }
+
+  "For {name}, it's open today {shifts_words(shifts)}."
 }
+
+fn clause_words(clause: Clause) -> Text { "{day_words(clause.days)} {shifts_words(clause.shifts)}" }
+
+fn shifts_words(shifts: [Shift]) -> Text { shifts.map(shift => shift_words(shift)).join(" and ") }
 
 fn day_words(days: [Day]) -> Text {
   if days.size == 7 { return "every day" }

@@ -20,3 +20,17 @@ test spoken {
   "Fri-Mon 12:15am-12am"                => "It's open Friday through Monday from 12:15 AM to midnight."
   "daily 10pm-6am; Sat-Sun 00:00-24:00" => "It's open every day from 10 PM to 6 AM, and Saturday and Sunday around the clock."
 }
+
+// For an office that's usually open on Monday mornings.
+fn spoken_today(changed_for: Text?, open_hours: [Int]) -> Text? {
+  is_open = List.filled_by(1440, minute => open_hours.has(minute / 60))
+  hours_today(hours.parse("Mon 8am-12pm"), OfficeDay { is_open, changed_for })
+}
+
+test "changed hours are spoken in place of the weekly ones" {
+  expect spoken_today(none, [8, 9, 10, 11]) == "It's open Monday from 8 AM to noon."
+  expect spoken_today("Labor Day", []) == "It's closed today for Labor Day."
+  expect spoken_today("a fair", [10, 11]) == "For a fair, it's open today from 10 AM to noon."
+  expect spoken_today("a fair", [0, 23])
+    == "For a fair, it's open today from midnight to 1 AM and from 11 PM to midnight."
+}
