@@ -1,13 +1,15 @@
 // The JSON files that the phone system reads.
 import json { Json }
 import ./flow { Flow }
-import ./timetable { Timetable }
+import ./phone_line { PhoneLine }
+import ./week { clock_text }
 
 pub const schedule_name = "schedule.json"
 pub const folder_name = "flows"
 
-// From `from` until just before `until`, calls are answered by the flow in that file.
-data ScheduleEntry { day: Text, from: Text, until: Text, flow: Text }
+// From `from` until just before `until`, calls are answered by the flow in that file. An entry has
+// either a day or a date, and a date's entries override those of its weekday.
+data ScheduleEntry { day: Text? = none, date: Text? = none, from: Text, until: Text, flow: Text }
 
 ScheduleEntry is Json
 
@@ -19,13 +21,24 @@ pub fn is_flow_name(name: Str) -> Bool {
   number >= 1 and Size.of(number - 1) is some(period) and name == flow_name(period)
 }
 
-pub fn schedule_json(timetable: Timetable) -> Text {
-  entries = timetable.slots.map(slot => ScheduleEntry {
+pub fn schedule_json(line: PhoneLine) -> Text {
+  var entries = line.timetable.slots.map(slot => ScheduleEntry {
     day: slot.day().name,
     from: slot.start_text(),
     until: slot.end_text(),
     flow: flow_name(slot.period),
   })
+
+  for date, slots in line.dates {
+    for slot in slots {
+      entries.push(ScheduleEntry {
+        date: "{date}",
+        from: clock_text(slot.start),
+        until: clock_text(slot.end),
+        flow: flow_name(slot.flow),
+      })
+    }
+  }
 
   json.pretty(json.encode(entries)) + "\n"
 }

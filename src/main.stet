@@ -1,12 +1,14 @@
-// phone-menus CATALOG [--out FOLDER]
+// phone-menus CATALOG [--calendar FILE] [--out FOLDER]
 //
-// Exits with 1 if no menus can be built from the catalog, and with 2 for a wrong option or a file
-// that can't be read or written.
+// Exits with 1 if no menus can be built from the catalog and the calendar, and with 2 for a wrong
+// option or a file that can't be read or written.
 import cli
 import file_trees
 import io
 import system
 import unicode
+import ./calendar { Calendar }
+import ./calendar_csv
 import ./catalog { Refusal }
 import ./catalog_csv
 import ./listening { Pace, WordsPerMinute }
@@ -24,7 +26,7 @@ claim never uses files except [
   file_trees.TreeWriter.add_file,
 ]
 
-// That's never done for a catalog that's refused, or to a folder that holds someone else's file.
+// That's never done for input that's refused, or to a folder that holds someone else's file.
 claim before file_trees.save_tree_with(folder, _, _) {
   phone_line.build returned _ and output_folder.find_foreign_entry(folder) returned none
 }
@@ -32,6 +34,7 @@ claim before file_trees.save_tree_with(folder, _, _) {
 // Builds a city's telephone menus from its service catalog.
 data Options {
   catalog: cli.File,                       // a CSV file with a row for each service
+  calendar: cli.File?,                     // a CSV file of holidays and other special dates
   out: cli.File?,                          // the folder to write, in place of an earlier run's
   max_choices: ChoiceLimit = 5,            // the most choices in one menu
   words_per_minute: WordsPerMinute = 150,  // how fast the voice speaks
@@ -41,7 +44,9 @@ data Options {
 
 type Greeting = Text where not unicode.trim(it).is_empty(), "can't be blank"
 
-Options is cli.Cli { catalog as "CATALOG", out as "--out FOLDER" }
+Options is cli.Cli {
+  catalog as "CATALOG", calendar as "--calendar FILE", out as "--out FOLDER"
+}
 
 data WriteFailed { reason: Text }
 
@@ -50,10 +55,15 @@ fn run(options: Options) {
   claim if fails { output_folder.save never returned _ }
 
   catalog = catalog_csv.parse(io.read_text(options.catalog.path()))
+  calendar = match options.calendar {
+    some(file) => calendar_csv.parse(io.read_text(file.path()), catalog)
+    none => Calendar {}
+  }
+
   pace = Pace { words_per_minute: options.words_per_minute }
   greeting = unicode.words(options.greeting).join(" ")  // A clip is one line of the script.
   settings = Settings { limit: options.max_choices, pace, greeting }
-  line = phone_line.build(catalog, settings)
+  line = phone_line.build(catalog, calendar, settings)
   for warning in outline.warnings(line.plan, catalog.services) {
     io.print_error("phone-menus: warning: {warning}")
   }

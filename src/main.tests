@@ -220,3 +220,97 @@ test "two runs at once don't mix their files" with scenarios {
     check_concurrent("town.csv --out line", "cut.csv --out line", busy: ["busy"])
   })
 }
+
+const resort = """
+  id,topic,label,calls,phone,hours,fallback,pin
+  holes,streets,potholes,6200,555-0101,Mon-Fri 8am-5pm,voicemail 7101,
+  signals,streets,a broken signal,1100,555-0102,Mon-Fri 8am-5pm,transfer night,
+  pools,parks,swimming pools,280,555-0103,closed,message Pools open in June.,
+  classes,parks,classes and camps,410,555-0104,Mon-Sat 10am-6pm,voicemail 7104,
+  police,police,the police,2400,555-0105,always,,0
+  night,(fallback only),the night crew,,555-0199,daily 5pm-8am,transfer police,
+
+  """
+
+const holidays = """
+  2027-07-05,Independence Day,all,closed
+  2027-07-05,Independence Day,office pools,10am-4pm
+  2027-08-02 to 2027-08-06,staff training,all,closed
+  2027-08-02 to 2027-08-06,staff training,topic streets,usual
+  2027-08-06,staff training,office signals,closed
+  2027-08-06,staff training,office night,00:00-24:00
+  2027-12-24,Christmas Eve,all,8am-12pm
+
+  """
+
+fn with_calendar(rows: Str, scene: fn()) {
+  calendar = "date,name,offices,hours\n{rows}"
+  files = [("catalog.csv", resort.bytes), ("calendar.csv", calendar.bytes)]
+  scenarios.run(main, autostart: false, files: files, scene)
+}
+
+test "a calendar leaves the report as it was" with scenarios {
+  with_calendar(holidays, () => {
+    option = each("", "--calendar calendar.csv --out line")
+    expect run_command("catalog.csv {option}") == CommandResult {
+      stdout: """
+        Keys  Choice               Calls    Wait
+        1     potholes             6,200   3.6 s
+        2     a broken signal      1,100   6.0 s
+        3     parks
+        3 1     classes and camps    410  12.0 s
+        3 2     swimming pools       280  14.0 s
+        0     the police           2,400   9.6 s
+
+        5 services in 2 menus. The average wait is 5.9 s.
+
+        """,
+    }
+  })
+}
+
+test "dates follow the week in the schedule, and share their flows" with scenarios {
+  rows = """
+    2027-12-26,a Sunday,topic streets,closed
+    2027-12-19,no crew,office night,5pm-12am
+    2027-07-05 to 2027-07-06,the Fourth,all,closed
+    """
+  with_calendar(rows, () => {
+    expect run_command("catalog.csv --calendar calendar.csv --out line").exit_code == 0
+    entries = read_json("line/schedule.json").root().items().map(entry => "{entry.json()}")
+    expect entries.filter(entry => not entry.contains(`"day"`)) == [
+      `{"date":"2027-07-05","from":"00:00","until":"24:00","flow":"flows/period-07.json"}`,
+      `{"date":"2027-07-06","from":"00:00","until":"24:00","flow":"flows/period-07.json"}`,
+      `{"date":"2027-12-19","from":"00:00","until":"17:00","flow":"flows/period-05.json"}`,
+      `{"date":"2027-12-19","from":"17:00","until":"24:00","flow":"flows/period-01.json"}`,
+    ]
+    expect read_file("line/flows/period-08.json") is none
+    expect (read_file("line/script.txt") else "").contains("  It's closed today for the Fourth.\n")
+  })
+}
+
+test "a refused calendar exits with 1, and nothing is printed or written" with scenarios {
+  (rows, problem) = each(
+    (
+      "2027-12-24,Christmas Eve,office police,closed\n2027-11-25,Thanksgiving,office police,8am-12pm",
+      "a call about \"the police\" on 2027-11-25 00:00 has nowhere to go: \"police\" is closed and has no fallback",
+    ),
+    (
+      "2027-08-02 to 2027-08-06,repairs,topic streets,closed\n2027-08-06,a parade,topic Streets,8am-12pm",
+      "calendar line 3: date: line 2 has 2027-08-06 for the same offices",
+    ),
+  )
+  with_calendar(rows, () => {
+    expect run_command("catalog.csv --calendar calendar.csv --out line")
+      == CommandResult { exit_code: 1, stderr: "phone-menus: {problem}\n" }
+    expect read_file("line/schedule.json") is none
+  })
+}
+
+test "a calendar that can't be read exits with 2" with scenarios {
+  with_town(() => {
+    write_file("latin1.csv", [0xe9])
+    result = run_command("town.csv --calendar {each("missing.csv", "latin1.csv")}")
+    expect result.exit_code == 2 and result.stdout.is_empty()
+  })
+}

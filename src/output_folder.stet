@@ -21,7 +21,7 @@ pub ForeignEntry is Shown {
 
 pub fn files(catalog: Catalog, line: PhoneLine) -> List<File> {
   var all: List<File> = [
-    File { name: flow_files.schedule_name, contents: flow_files.schedule_json(line.timetable) },
+    File { name: flow_files.schedule_name, contents: flow_files.schedule_json(line) },
     File { name: voice_script.file_name, contents: voice_script.text(line.flows) },
     File { name: chart.file_name, contents: chart.html(catalog, line).into_text() },
   ]

@@ -1,5 +1,9 @@
-// The whole line for a whole week, and the rules that its callers rely on.
+// The whole line, for the week and for the calendar's dates, and the rules that its callers rely
+// on.
+import time { Date }
+import ./calendar { Calendar }
 import ./catalog { Catalog, Office, Refusal, has_no_pins }
+import ./date_schedule { SharedFlows }
 import ./flow { DeadEnd, Flow }
 import ./layout
 import ./listening { Pace }
@@ -10,10 +14,12 @@ import ./wording
 
 pub data Settings { limit: ChoiceLimit, pace: Pace, greeting: Text }
 
-// There's a flow for each of the timetable's periods.
+// There's a flow for each of the timetable's periods, and then come those that only dates need.
+// `dates` has each date on which some office's hours change, in order.
 pub type PhoneLine {
   pub readonly plan: Plan,
   pub readonly timetable: Timetable,
+  pub readonly dates: Map<Date, List<date_schedule.Slot>>,
   pub readonly flows: List<Flow>,
 }
 
@@ -34,7 +40,31 @@ spec fn rings_every_open_office(flow: Flow, catalog: Catalog, minute: Minute) ->
   }
 }
 
-pub fn build(catalog: Catalog, settings: Settings) -> PhoneLine {
+pub fn build(catalog: Catalog, calendar: Calendar, settings: Settings) -> PhoneLine {
+  var line = build_week(catalog, settings)
+  if calendar.rows.is_empty() { return line }
+
+  var shared = SharedFlows.new(line.flows)
+  for date in calendar.dates() {
+    today = calendar.hours_on(date, catalog)
+    if today.all(office => office.changed_for is none) { continue }
+
+    line.dates[date] = date_schedule.of(
+      catalog,
+      line.plan,
+      today,
+      settings.greeting,
+      edit shared,
+    ) catch e {
+      fail explain(e.dead_end, catalog, "{date} {week.clock_text(e.minute)}")
+    }
+  }
+
+  line.flows = shared.into_flows()
+  line
+}
+
+fn build_week(catalog: Catalog, settings: Settings) -> PhoneLine {
   // One set of key sequences, the plan's, reaches every service in every flow.
   claim if succeeds {
     every flow in result.flows {
@@ -92,24 +122,20 @@ pub fn build(catalog: Catalog, settings: Settings) -> PhoneLine {
         }
       }
 
-      fail explain(dead_end, catalog, times, index)
+      slot = times.slots.first_where(slot => slot.period == index) else panic("a period has a slot")
+      fail explain(dead_end, catalog, week.minute_text(slot.start))
     })
   }
 
-  PhoneLine { plan: menus, timetable: times, flows }
+  PhoneLine { plan: menus, timetable: times, dates: Map(), flows }
 }
 
-fn explain(dead_end: DeadEnd, catalog: Catalog, times: Timetable, period: Size) -> Refusal {
-  slot = times.slots.first_where(slot => slot.period == period) else panic("a period has a slot")
+fn explain(dead_end: DeadEnd, catalog: Catalog, when: Str) -> Refusal {
   why = match dead_end.reason {
     :no_fallback(office) => "\"{catalog.offices[office].id}\" is closed and has no fallback"
     :circle => "its fallbacks go in a circle of closed offices"
   }
 
   label = catalog.services[dead_end.service].label
-  Refusal {
-    problems: [
-      "a call about \"{label}\" on {week.minute_text(slot.start)} has nowhere to go: {why}",
-    ],
-  }
+  Refusal { problems: ["a call about \"{label}\" on {when} has nowhere to go: {why}"] }
 }

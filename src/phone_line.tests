@@ -3,7 +3,7 @@ import ./catalog_csv
 fn problems_in(rows: Str) -> List<Text> {
   catalog = catalog_csv.parse("id,topic,label,calls,phone,hours,fallback,pin\n{rows}")
   settings = Settings { limit: 5, pace: Pace { words_per_minute: 150 }, greeting: "Hello." }
-  _ = build(catalog, settings) catch Refusal(e) { return e.problems }
+  _ = build(catalog, Calendar {}, settings) catch Refusal(e) { return e.problems }
   []
 }
 

@@ -1,15 +1,17 @@
 // Reads the written files as README.md tells a phone system to, and calls the line.
 import json
+import ./calendar_csv
 import ./catalog_csv
 import ./listening { Pace }
 import ./output_folder { File }
 import ./phone_line { Settings }
 import ./plan { ChoiceLimit }
 
-pub fn written_files(csv: Str, limit: ChoiceLimit) -> List<File> {
+pub fn written_files(csv: Str, limit: ChoiceLimit, calendar_rows: Str = "") -> List<File> {
   catalog = catalog_csv.parse(csv)
+  calendar = calendar_csv.parse("date,name,offices,hours\n{calendar_rows}", catalog)
   settings = Settings { limit, pace: Pace { words_per_minute: 150 }, greeting: "Hello." }
-  output_folder.files(catalog, phone_line.build(catalog, settings))
+  output_folder.files(catalog, phone_line.build(catalog, calendar, settings))
 }
 
 pub fn contents(written: [File], name: Str) -> Text {
