@@ -1,4 +1,4 @@
-// phone-menus CATALOG [--calendar FILE] [--out FOLDER]
+// phone-menus CATALOG [--calendar FILE] [--out FOLDER] [--at MOMENT]
 //
 // Exits with 1 if no menus can be built from the catalog and the calendar, and with 2 for a wrong
 // option or a file that can't be read or written.
@@ -16,6 +16,7 @@ import ./outline
 import ./output_folder
 import ./phone_line { Settings }
 import ./plan { ChoiceLimit }
+import ./spot_check { CityTime }
 
 // The only change that a run makes to any file is to replace a folder as a whole.
 claim never uses files except [
@@ -33,10 +34,11 @@ claim before file_trees.save_tree_with(folder, _, _) {
 
 // Builds a city's telephone menus from its service catalog.
 data Options {
-  catalog: cli.File,                       // a CSV file with a row for each service
-  calendar: cli.File?,                     // a CSV file of holidays and other special dates
-  out: cli.File?,                          // the folder to write, in place of an earlier run's
-  max_choices: ChoiceLimit = 5,            // the most choices in one menu
+  catalog: cli.File,  // a CSV file with a row for each service
+  calendar: cli.File?,  // a CSV file of holidays and other special dates
+  out: cli.File?,  // the folder to write, in place of an earlier run's
+  at: CityTime?,  // print how each call ends then, as in "2027-07-05 10:00"
+  max_choices: ChoiceLimit = 5,  // the most choices in one menu
   words_per_minute: WordsPerMinute = 150,  // how fast the voice speaks
   // the first words of every call
   greeting: Greeting = "Thank you for calling. If this is an emergency, hang up and dial 9 1 1.",
@@ -45,7 +47,7 @@ data Options {
 type Greeting = Text where not unicode.trim(it).is_empty(), "can't be blank"
 
 Options is cli.Cli {
-  catalog as "CATALOG", calendar as "--calendar FILE", out as "--out FOLDER"
+  catalog as "CATALOG", calendar as "--calendar FILE", out as "--out FOLDER", at as "--at MOMENT"
 }
 
 data WriteFailed { reason: Text }
@@ -68,7 +70,11 @@ fn run(options: Options) {
     io.print_error("phone-menus: warning: {warning}")
   }
 
-  io.write_stdout(outline.report(line.plan, catalog.services, pace))
+  io.write_stdout(match options.at {
+    some(at) => spot_check.report(line, catalog.services, at)
+    none => outline.report(line.plan, catalog.services, pace)
+  })
+
   if options.out is some(out) {
     output_folder.save(out.path(), output_folder.files(catalog, line)) catch e {
       fail WriteFailed { reason: "can't write {out.text()}: {e}" }

@@ -9,7 +9,7 @@ import ./layout
 import ./listening { Pace }
 import ./plan { ChoiceLimit, Plan }
 import ./timetable { Timetable }
-import ./week { Minute }
+import ./week { Minute, MinuteOfDay }
 import ./wording
 
 pub data Settings { limit: ChoiceLimit, pace: Pace, greeting: Text }
@@ -21,6 +21,16 @@ pub type PhoneLine {
   pub readonly timetable: Timetable,
   pub readonly dates: Map<Date, List<date_schedule.Slot>>,
   pub readonly flows: List<Flow>,
+}
+
+// Returns the position of the flow that answers then. A date's own slots override its weekday's.
+pub fn PhoneLine.flow_at(self, date: Date, minute: MinuteOfDay) -> Size? {
+  if @dates.get(date) is some(slots) {
+    return slots.first_where(slot => slot.start <= minute < slot.end)?.flow
+  }
+
+  in_week = week.minute_on(date, minute)
+  @timetable.slots.first_where(slot => slot.start <= in_week < slot.end)?.period
 }
 
 // Whether no ending of the flow transfers a call, except to the number of an office that's open.
