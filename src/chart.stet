@@ -2,6 +2,7 @@
 // fallback.
 import markup
 import text_search
+import ./calendar { Calendar }
 import ./catalog { Catalog, Office }
 import ./keypad
 import ./outline { Line }
@@ -14,7 +15,7 @@ pub const file_name = "chart.html"
 
 const style: Html = embed "chart_style.html"
 
-pub fn html(catalog: Catalog, line: PhoneLine) -> Html {
+pub fn html(catalog: Catalog, calendar: Calendar, line: PhoneLine) -> Html {
   lines = outline.lines(line.plan)
   """
     <!doctype html>
@@ -28,7 +29,7 @@ pub fn html(catalog: Catalog, line: PhoneLine) -> Html {
     <table>
     <thead><tr><th>Keys</th><th>Choice</th><th>Phone</th><th>Open</th><th>When closed</th></tr></thead>
     {lines.map(each_line => menu_row(each_line, catalog))}</table>
-    {fallback_offices(catalog)}<h2>Services from A to Z</h2>
+    {fallback_offices(catalog)}{special_dates(calendar, catalog)}<h2>Services from A to Z</h2>
     <ul class="index">
     {index(lines)}</ul>
     <h2>Call flows through the week</h2>
@@ -79,6 +80,36 @@ fn fallback_offices(catalog: Catalog) -> Html {
     {rows}</table>
 
     """
+}
+
+fn special_dates(calendar: Calendar, catalog: Catalog) -> Html {
+  if calendar.rows.is_empty() { return "" }
+
+  """
+    <h2>Dates with special hours</h2>
+    <p>An office follows its own row, or else its topic's, or else the one for all offices. Only its
+    own row can open it outside its weekly hours, or close it if it's always open.</p>
+    <table>
+    <thead><tr><th>Date</th><th>Name</th><th>Offices</th><th>Hours</th></tr></thead>
+    {calendar.rows.sorted_by(row => row.first).map(row => date_row(row, catalog))}</table>
+
+    """
+}
+
+fn date_row(row: calendar.Row, catalog: Catalog) -> Html {
+  dates = if row.first == row.last { "{row.first}" } else { "{row.first} to {row.last}" }
+  offices = match row.scope {
+    :all => "All offices"
+    :topic(name) => "Topic: {name}"
+    :office(position) => "Office: {catalog.offices[position].label}"
+  }
+
+  hours = match row.hours {
+    :usual => "usual"
+    :times(shifts) => if shifts.is_empty() { "closed" } else { wording.shifts_words(shifts) }
+  }
+
+  "<tr><td>{dates}</td><td>{row.name}</td><td>{offices}</td><td>{hours}</td></tr>\n"
 }
 
 fn index(lines: [Line]) -> List<Html> {

@@ -5,15 +5,14 @@ import ./phone_system { contents, dial_every_key, minutes, schedule, written_fil
 import ./output_folder { File }
 import ./plan { ChoiceLimit }
 
-fn town_chart() -> Text {
-  town = """
-    id,topic,label,calls,phone,hours,fallback,pin
-    night,(fallback only),the night crew,,199,always,,
-    leaks,water,a water leak,9,101,Mon-Tue 8am-5pm,transfer night,2 1
-    bills,water,bills & <fees>,5,102,closed,message Pay online.,2 2
-    """
-  contents(written_files(town, 5), "chart.html")
-}
+const town = """
+  id,topic,label,calls,phone,hours,fallback,pin
+  night,(fallback only),the night crew,,199,always,,
+  leaks,water,a water leak,9,101,Mon-Tue 8am-5pm,transfer night,2 1
+  bills,water,bills & <fees>,5,102,closed,message Pay online.,2 2
+  """
+
+fn town_chart() -> Text { contents(written_files(town, 5), "chart.html") }
 
 // Returns a row of a table with a bar between its cells, or an item of a list, for each line.
 fn without_tags(page: Str) -> List<Text> {
@@ -55,6 +54,21 @@ fn rows_under(written: [File], heading: Str) -> List<List<Text>> {
   rows = section.lines().filter(line => line.starts_with("<tr") or line.starts_with("<li>"))
   without_tags(rows.join("\n").replace(" <span", "|<"))
     .map(row => { row.split('|').map(cell => "{cell}") })
+}
+
+test "the chart lists the calendar's rows in date order, even those that change nothing" {
+  rows = """
+    2027-12-24,Christmas Eve,all,8am-12pm 1pm-2:30pm
+    2027-08-02 to 2027-08-06,<b>repairs,topic Water,closed
+    2027-08-02,a drill,office night,usual
+    """
+  written = written_files(town, 5, rows)
+  expect rows_under(written, "Dates with special hours").map(row => row.join("|")) == [
+    "2027-08-02 to 2027-08-06|&lt;b&gt;repairs|Topic: water|closed",
+    "2027-08-02|a drill|Office: the night crew|usual",
+    "2027-12-24|Christmas Eve|All offices|from 8 AM to noon and from 1 PM to 2:30 PM",
+  ]
+  expect not town_chart().contains("special hours")
 }
 
 // The chart has the services in the order in which they're read out, each below its own topic.

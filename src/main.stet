@@ -76,7 +76,7 @@ fn run(options: Options) {
   })
 
   if options.out is some(out) {
-    output_folder.save(out.path(), output_folder.files(catalog, line)) catch e {
+    output_folder.save(out.path(), output_folder.files(catalog, calendar, line)) catch e {
       fail WriteFailed { reason: "can't write {out.text()}: {e}" }
     }
   }

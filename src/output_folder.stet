@@ -3,6 +3,7 @@
 import file_trees
 import io
 import system
+import ./calendar { Calendar }
 import ./catalog { Catalog }
 import ./chart
 import ./flow_files
@@ -19,11 +20,11 @@ pub ForeignEntry is Shown {
   fn text(self) -> LogLine { "it holds {@name}, which would be lost" }
 }
 
-pub fn files(catalog: Catalog, line: PhoneLine) -> List<File> {
+pub fn files(catalog: Catalog, calendar: Calendar, line: PhoneLine) -> List<File> {
   var all: List<File> = [
     File { name: flow_files.schedule_name, contents: flow_files.schedule_json(line) },
     File { name: voice_script.file_name, contents: voice_script.text(line.flows) },
-    File { name: chart.file_name, contents: chart.html(catalog, line).into_text() },
+    File { name: chart.file_name, contents: chart.html(catalog, calendar, line).into_text() },
   ]
   for period, flow in line.flows {
     all.push(File { name: flow_files.flow_name(period), contents: flow_files.flow_json(flow) })

@@ -11,7 +11,7 @@ pub fn written_files(csv: Str, limit: ChoiceLimit, calendar_rows: Str = "") -> L
   catalog = catalog_csv.parse(csv)
   calendar = calendar_csv.parse("date,name,offices,hours\n{calendar_rows}", catalog)
   settings = Settings { limit, pace: Pace { words_per_minute: 150 }, greeting: "Hello." }
-  output_folder.files(catalog, phone_line.build(catalog, calendar, settings))
+  output_folder.files(catalog, calendar, phone_line.build(catalog, calendar, settings))
 }
 
 pub fn contents(written: [File], name: Str) -> Text {

@@ -49,7 +49,9 @@ pub fn hours_today(weekly: Hours, today: OfficeDay) -> Text? {
 
 fn clause_words(clause: Clause) -> Text { "{day_words(clause.days)} {shifts_words(clause.shifts)}" }
 
-fn shifts_words(shifts: [Shift]) -> Text { shifts.map(shift => shift_words(shift)).join(" and ") }
+pub fn shifts_words(shifts: [Shift]) -> Text {
+  shifts.map(shift => shift_words(shift)).join(" and ")
+}
 
 fn day_words(days: [Day]) -> Text {
   if days.size == 7 { return "every day" }
