@@ -2,9 +2,12 @@
 // plain model of the catalog. This covers the reading and writing on either side of what's proved.
 import json
 import ./catalog { Refusal }
+import ./drawn_calendar { Rows, Today, Year, dates, open_offices }
 import ./drawn_catalog { Drawing, Outcome, days }
 import ./heard_hours { minutes_heard }
-import ./phone_system { Call, contents, dial_every_key, schedule, words, written_files }
+import ./phone_system {
+  Call, Stretch, contents, dated_schedule, dial_every_key, schedule, words, written_files,
+}
 import ./plan { ChoiceLimit }
 
 fn expected_action(outcome: Outcome) -> Text {
@@ -110,10 +113,10 @@ test "what a caller is told is what happens" (drawn: Drawing, limit: ChoiceLimit
   }
 }
 
-// Describes the week's first call that has nowhere to go.
-fn first_dead_end(drawing: Drawing) -> Text? {
+// Describes the first call that has nowhere to go, given who is open at each minute of these days.
+fn first_dead_end(drawing: Drawing, open_by_minute: [Int], day_names: [Text]) -> Text? {
   var seen = Set<Int>()
-  for minute, open in drawing.open_offices() {
+  for minute, open in open_by_minute {
     if not seen.add(open) { continue }
     for row in drawing.services() {
       why = match drawing.outcome(row, open) {
@@ -122,9 +125,8 @@ fn first_dead_end(drawing: Drawing) -> Text? {
         else => continue
       }
 
-      day = days[minute / 1440]
       time = "{(minute % 1440 / 60).zero_pad(2)}:{(minute % 60).zero_pad(2)}"
-      when = "{day[..1].upper_ascii()}{day[1..3]} {time}"
+      when = "{day_names[minute / 1440]} {time}"
       return "a call about \"label {row}\" on {when} has nowhere to go: {why}"
     }
   }
@@ -136,9 +138,133 @@ test "a catalog is refused just when a call has nowhere to go, and names the fir
   drawing: Drawing,
   limit: ChoiceLimit,
 ) {
-  match first_dead_end(drawing) {
+  day_names = days.map(day => "{day[..1].upper_ascii()}{day[1..3]}")
+  match first_dead_end(drawing, drawing.open_offices(), day_names) {
     some(problem) =>
       expect written_files(drawing.csv(limit), limit) fails Refusal(e) and e.problems == [problem]
     none => expect written_files(drawing.csv(limit), limit) succeeds
   }
+}
+
+fn first_dead_end_on_dates(year: Year) -> Text? {
+  open = List.filled_by(dates.size, day => open_offices(year.everyone_today(day)))
+  first_dead_end(year.drawing, open.flat_map(minutes => minutes), dates)
+}
+
+test "a calendar is refused just when a call has nowhere to go, and names the first" (
+  drawn: Drawing,
+  rows: Rows,
+) {
+  year = Year.of(drawn.without_dead_ends(), rows)
+  catalog = year.drawing.csv(5)
+  match first_dead_end_on_dates(year) {
+    some(problem) =>
+      expect written_files(catalog, 5, year.csv_rows()) fails Refusal(e) and e.problems == [problem]
+    none => expect written_files(catalog, 5, year.csv_rows()) succeeds
+  }
+}
+
+// Drops the last rows, until every call has somewhere to go.
+fn year_without_dead_ends(drawn: Drawing, rows: Rows) -> Year {
+  var year = Year.of(drawn.without_dead_ends(), rows)
+  while first_dead_end_on_dates(year) is not none { _ = year.rows.pop() }
+  year
+}
+
+// The entries that a phone system follows on that date, in minutes since midnight.
+fn stretches_on(written: [File], day: Int) -> List<Stretch> {
+  if dated_schedule(written).get(dates[day]) is some(own) { return own }
+
+  midnight = day % 7 * 1440
+  schedule(written)
+    .filter(stretch => midnight <= stretch.start < midnight + 1440)
+    .map(stretch => Stretch {
+      ..stretch,
+      start: stretch.start - midnight,
+      end: stretch.end - midnight,
+    })
+}
+
+// `said` is what a closed office's caller hears before the last words.
+fn expect_hours_of_today(said: [Text], today: Today, row: drawn_catalog.Row) {
+  expect said[0] == "That office is closed right now."
+  if today.changed_for is none and row.is_never_open() {
+    expect said.size == 1
+    return
+  }
+
+  expect said.size == 2
+  match today.changed_for {
+    none => {
+      hours = said[1].strip_prefix("It's open ")?.strip_suffix(".") else panic("not weekly hours")
+      expect minutes_heard(hours) == row.open_minutes()
+    }
+    some(name) if today.is_open.has(true) => {
+      times = said[1].strip_prefix("For {name}, it's open today ")?.strip_suffix(".")
+        else panic("not today's hours")
+      expect minutes_heard("Monday {times}") == today.is_open + List.filled(6 * 1440, false)
+    }
+    some(name) => expect said[1] == "It's closed today for {name}."
+  }
+}
+
+test "on every date, each call ends as the calendar says, and its caller is told the truth" (
+  drawn: Drawing,
+  rows: Rows,
+) {
+  year = year_without_dead_ends(drawn, rows)
+  drawing = year.drawing
+  written = written_files(drawing.csv(5), 5, year.csv_rows())
+  usual_calls = dial_every_key(json.parse(contents(written, "flows/period-01.json")), 5)
+  var changed_dates = List<Text>()
+  for day, date in dates {
+    everyone = year.everyone_today(day)
+    if everyone.any(today => today.changed_for is not none) { changed_dates.push(date) }
+
+    open_by_minute = open_offices(everyone)
+    for stretch in stretches_on(written, day) {
+      calls = dial_every_key(json.parse(contents(written, stretch.flow)), 5)
+      expect calls.map(call => "{call.keys} {call.id}")
+        == usual_calls.map(call => "{call.keys} {call.id}")
+      for open in Set.of(open_by_minute[stretch.start..stretch.end]) {
+        for row in drawing.services() {
+          call = call_about(calls, row)
+          outcome = drawing.outcome(row, open)
+          (promise, last_words) = expected_words(row, outcome)
+          expect call.then == expected_action(outcome) and call.said.last() == last_words
+          expect call.offer.starts_with("{promise} label {row},")
+          if outcome == :staff(row) { continue }
+
+          expect_hours_of_today(call.said[..call.said.size - 1], everyone[row], drawing.rows[row])
+        }
+      }
+    }
+  }
+
+  expect dated_schedule(written).keys() == changed_dates
+}
+
+test "a calendar keeps the week's files, and adds just the flows that its dates lack" (
+  drawn: Drawing,
+  rows: Rows,
+  limit: ChoiceLimit,
+) {
+  year = year_without_dead_ends(drawn, rows)
+  weekly = written_files(year.drawing.csv(limit), limit)
+  written = written_files(year.drawing.csv(limit), limit, year.csv_rows())
+  expect schedule(written) == schedule(weekly)
+
+  var flows = weekly.filter(file => file.name.starts_with("flows/"))
+  for _, stretches in dated_schedule(written) {
+    for stretch in stretches {
+      if flows.any(file => file.name == stretch.flow) { continue }
+
+      added = contents(written, stretch.flow)
+      expect stretch.flow == "flows/period-{(flows.size + 1).zero_pad(2)}.json"
+      expect not flows.any(file => file.contents == added)
+      flows.push(File { name: stretch.flow, contents: added })
+    }
+  }
+
+  expect written.filter(file => file.name.starts_with("flows/")) == flows
 }

@@ -23,11 +23,13 @@ const days = ["monday", "tuesday", "wednesday", "thursday", "friday", "saturday"
 // The flow in that file answers from `start` until just before `end`, in minutes since Monday.
 pub data Stretch { start: Int, end: Int, flow: Text }
 
-// Also expects the schedule to have exactly one entry for every minute of the week.
+// Returns the weekly entries, and expects exactly one for every minute of the week.
 pub fn schedule(written: [File]) -> List<Stretch> {
   var stretches = List<Stretch>()
   doc = json.parse(contents(written, "schedule.json"))
   for entry in doc.root().items() {
+    if entry.at("date").opt_text() is not none { break }
+
     day = days.find_where(name => name == entry.at("day").text()) else panic("not a day")
     start = day * 1440 + minutes(entry.at("from").text())
     end = day * 1440 + minutes(entry.at("until").text())
@@ -37,6 +39,27 @@ pub fn schedule(written: [File]) -> List<Stretch> {
 
   expect stretches.last()?.end == 7 * 1440
   stretches
+}
+
+// Returns the entries for each date, in minutes since midnight. Expects them to follow the weekly
+// ones in time order, and to have exactly one for every minute of their dates.
+pub fn dated_schedule(written: [File]) -> Map<Text, List<Stretch>> {
+  var by_date = Map<Text, List<Stretch>>(), latest = ""
+  doc = json.parse(contents(written, "schedule.json"))
+  for entry in doc.root().items().list()[schedule(written).size..] {
+    date = entry.at("date").text()
+    expect latest <= date and entry.at("day").opt_text() is none
+    latest = date
+
+    edit stretches = by_date.get_or_insert(date, [])
+    start = minutes(entry.at("from").text())
+    end = minutes(entry.at("until").text())
+    expect start == (stretches.last()?.end else 0) and start < end
+    stretches.push(Stretch { start, end, flow: entry.at("flow").text() })
+  }
+
+  expect by_date.all((_, stretches) => stretches.last()?.end == 1440)
+  by_date
 }
 
 // Reads "08:30".
