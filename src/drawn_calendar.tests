@@ -135,3 +135,19 @@ pub fn open_offices(everyone: [Today]) -> List<Int> {
 
   open
 }
+
+// The same for all the dates, one after another.
+pub fn Year.open_offices(self) -> List<Int> {
+  List.filled_by(dates.size, day => open_offices(@everyone_today(day))).flat_map(open => open)
+}
+
+// Drops the last rows, until every call has somewhere to go.
+pub fn Year.without_dead_ends(drawn: Drawing, rows: Rows) -> Year {
+  var year = Year.of(drawn.without_dead_ends(), rows)
+  while Set.of(year.open_offices()).any(open => year.has_dead_end(open)) { _ = year.rows.pop() }
+  year
+}
+
+fn Year.has_dead_end(self, open: Int) -> Bool {
+  @drawing.services().any(row => @drawing.outcome(row, open) is :no_fallback(_) | :circle(_))
+}

@@ -6,7 +6,7 @@ import ./drawn_calendar { Rows, Today, Year, dates, open_offices }
 import ./drawn_catalog { Drawing, Outcome, days }
 import ./heard_hours { minutes_heard }
 import ./phone_system {
-  Call, Stretch, contents, dated_schedule, dial_every_key, schedule, words, written_files,
+  Call, contents, dated_schedule, dial_every_key, schedule, stretches_on, words, written_files,
 }
 import ./plan { ChoiceLimit }
 
@@ -146,43 +146,17 @@ test "a catalog is refused just when a call has nowhere to go, and names the fir
   }
 }
 
-fn first_dead_end_on_dates(year: Year) -> Text? {
-  open = List.filled_by(dates.size, day => open_offices(year.everyone_today(day)))
-  first_dead_end(year.drawing, open.flat_map(minutes => minutes), dates)
-}
-
 test "a calendar is refused just when a call has nowhere to go, and names the first" (
   drawn: Drawing,
   rows: Rows,
 ) {
   year = Year.of(drawn.without_dead_ends(), rows)
   catalog = year.drawing.csv(5)
-  match first_dead_end_on_dates(year) {
+  match first_dead_end(year.drawing, year.open_offices(), dates) {
     some(problem) =>
       expect written_files(catalog, 5, year.csv_rows()) fails Refusal(e) and e.problems == [problem]
     none => expect written_files(catalog, 5, year.csv_rows()) succeeds
   }
-}
-
-// Drops the last rows, until every call has somewhere to go.
-fn year_without_dead_ends(drawn: Drawing, rows: Rows) -> Year {
-  var year = Year.of(drawn.without_dead_ends(), rows)
-  while first_dead_end_on_dates(year) is not none { _ = year.rows.pop() }
-  year
-}
-
-// The entries that a phone system follows on that date, in minutes since midnight.
-fn stretches_on(written: [File], day: Int) -> List<Stretch> {
-  if dated_schedule(written).get(dates[day]) is some(own) { return own }
-
-  midnight = day % 7 * 1440
-  schedule(written)
-    .filter(stretch => midnight <= stretch.start < midnight + 1440)
-    .map(stretch => Stretch {
-      ..stretch,
-      start: stretch.start - midnight,
-      end: stretch.end - midnight,
-    })
 }
 
 // `said` is what a closed office's caller hears before the last words.
@@ -212,7 +186,7 @@ test "on every date, each call ends as the calendar says, and its caller is told
   drawn: Drawing,
   rows: Rows,
 ) {
-  year = year_without_dead_ends(drawn, rows)
+  year = Year.without_dead_ends(drawn, rows)
   drawing = year.drawing
   written = written_files(drawing.csv(5), 5, year.csv_rows())
   usual_calls = dial_every_key(json.parse(contents(written, "flows/period-01.json")), 5)
@@ -222,7 +196,7 @@ test "on every date, each call ends as the calendar says, and its caller is told
     if everyone.any(today => today.changed_for is not none) { changed_dates.push(date) }
 
     open_by_minute = open_offices(everyone)
-    for stretch in stretches_on(written, day) {
+    for stretch in stretches_on(written, date, day % 7) {
       calls = dial_every_key(json.parse(contents(written, stretch.flow)), 5)
       expect calls.map(call => "{call.keys} {call.id}")
         == usual_calls.map(call => "{call.keys} {call.id}")
@@ -249,7 +223,7 @@ test "a calendar keeps the week's files, and adds just the flows that its dates 
   rows: Rows,
   limit: ChoiceLimit,
 ) {
-  year = year_without_dead_ends(drawn, rows)
+  year = Year.without_dead_ends(drawn, rows)
   weekly = written_files(year.drawing.csv(limit), limit)
   written = written_files(year.drawing.csv(limit), limit, year.csv_rows())
   expect schedule(written) == schedule(weekly)

@@ -62,6 +62,20 @@ pub fn dated_schedule(written: [File]) -> Map<Text, List<Stretch>> {
   by_date
 }
 
+// The entries that answer on a date, in minutes since midnight. Monday is weekday 0.
+pub fn stretches_on(written: [File], date: Str, weekday: Int) -> List<Stretch> {
+  if dated_schedule(written).get(date) is some(own) { return own }
+
+  midnight = weekday * 1440
+  schedule(written)
+    .filter(stretch => midnight <= stretch.start < midnight + 1440)
+    .map(stretch => Stretch {
+      ..stretch,
+      start: stretch.start - midnight,
+      end: stretch.end - midnight,
+    })
+}
+
 // Reads "08:30".
 pub fn minutes(time: Str) -> Int {
   expect time.size == 5 and time[2] == ':'
