@@ -14,8 +14,11 @@ pub data DeadEndAt { minute: MinuteOfDay, dead_end: DeadEnd }
 
 // A list of flows that only grows by those that it lacks, so that dates can share them.
 pub type SharedFlows { pub readonly flows: List<Flow>, positions: Map<Flow, Size> }
+  claim every flow, position in @positions { position < @flows.size and @flows[position] == flow }
 
-pub fn SharedFlows.new(take weekly: List<Flow>) -> SharedFlows {
+pub fn SharedFlows.new(weekly: [Flow]) -> SharedFlows {
+  claim result.flows == weekly
+
   var positions = Map<Flow, Size>()
   for position, flow in weekly { _ = positions.get_or_insert(flow, position) }
   SharedFlows { flows: weekly, positions }
@@ -24,6 +27,9 @@ pub fn SharedFlows.new(take weekly: List<Flow>) -> SharedFlows {
 pub fn SharedFlows.into_flows(take self) -> List<Flow> { take @flows }
 
 fn SharedFlows.find_or_add(edit self, take flow: Flow) -> Size {
+  claim result < @flows.size and @flows[result] == old flow
+  claim @flows == old @flows or @flows == old @flows + [old flow]
+
   if @positions.get(flow) is some(position) { return position }
 
   @positions[flow] = @flows.size
@@ -31,8 +37,50 @@ fn SharedFlows.find_or_add(edit self, take flow: Flow) -> Size {
   @flows.size - 1
 }
 
-fn period_at(today: [OfficeDay], minute: MinuteOfDay) -> Period {
+pub fn period_at(today: [OfficeDay], minute: MinuteOfDay) -> Period {
   Period { is_open: today.map(office => office.is_open[minute]) }
+}
+
+// Whether the slots run from midnight until `end`, with no gap and no overlap.
+pub spec fn fills_day_until(slots: [Slot], end: Int) -> Bool {
+  if slots.size == 0 { return end == 0 }
+
+  slots[0].start == 0
+    and slots[slots.size - 1].end == end
+    and (every slot in slots { slot.start < slot.end <= end })
+    and (every i in 1..slots.size { slots[i].start == slots[i - 1].end })
+}
+
+pub proof fn some_slot_has(slots: [Slot], minute: MinuteOfDay) {
+  require fills_day_until(slots, minutes_per_day)
+
+  claim any slot in slots { slot.start <= minute < slot.end }
+  decreases minute
+
+  if minute > 0 { some_slot_has(slots, minute - 1) }
+}
+
+// Whether each slot's flow suits the offices that are open, at every minute of the slot.
+pub spec fn follows_hours(
+  slots: [Slot],
+  flows: [Flow],
+  catalog: Catalog,
+  today: [OfficeDay],
+) -> Bool {
+  every slot in slots {
+    slot.flow < flows.size and every minute: MinuteOfDay {
+      if slot.start <= minute < slot.end {
+        flows[slot.flow].suits(catalog, period_at(today, minute))
+      }
+    }
+  }
+}
+
+// Whether the flows begin with the earlier ones, and any others have the plan's keys.
+pub spec fn only_adds(earlier: [Flow], flows: [Flow], plan: Plan) -> Bool {
+  earlier.size <= flows.size and every i, flow in flows {
+    if i < earlier.size { flow == earlier[i] } else { flow.keypad_menus() == plan.menus }
+  }
 }
 
 // `today` has the date's hours for each office. The flows that the date needs are added to
@@ -44,13 +92,27 @@ pub fn of(
   greeting: Str,
   edit shared: SharedFlows,
 ) -> List<Slot> {
+  claim only_adds(old shared.flows, shared.flows, plan)
+  claim if succeeds {
+    fills_day_until(result, minutes_per_day) and follows_hours(result, shared.flows, catalog, today)
+  }
+
+  claim if fails {
+    any minute: MinuteOfDay { flow.has_dead_end(catalog, period_at(today, minute)) }
+  }
+
   spoken_hours = List.filled_by(today.size, office => {
     wording.hours_today(catalog.offices[office].hours, today[office])
   })
 
   var slots = List<Slot>()
   for minute in 0..minutes_per_day {
+    invariant only_adds(old shared.flows, shared.flows, plan)
+    invariant fills_day_until(slots, minute)
+    invariant follows_hours(slots, shared.flows, catalog, today)
+
     if minute > 0 and today.all(office => office.is_open[minute] == office.is_open[minute - 1]) {
+      prove period_at(today, minute) == period_at(today, minute - 1)
       slots[slots.size - 1].end = minute + 1
       continue
     }

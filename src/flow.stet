@@ -62,6 +62,13 @@ pub spec fn follows_fallbacks(endings: [Ending], catalog: Catalog, period: Perio
   }
 }
 
+// Whether every call ends as it should while just those offices are open.
+pub spec fn Flow.suits(self, catalog: Catalog, period: Period) -> Bool {
+  follows_fallbacks(@services, catalog, period) and every i, service in catalog.services {
+    is_routed_well(@services[i].then, service, catalog.offices, period)
+  }
+}
+
 pub spec fn has_dead_end(catalog: Catalog, period: Period) -> Bool {
   any service in catalog.services {
     routing.reached(catalog.offices, period, service.office) is none

@@ -22,9 +22,39 @@ pub fn Hours.is_open(self, minute: Minute) -> Bool {
 
 // An office can only close when one of its shifts ends.
 pub fn Hours.never_closes(self) -> Bool {
-  @is_open(0) and @clauses.all(clause => {
+  claim result == every minute: Minute { @is_open(minute) }
+
+  prove if @is_open(0) and @is_open_as_each_shift_ends() {
+    every minute: Minute { @is_open(minute) }
+  } by {
+    prove every minute: Minute { @is_open(minute) } by { stays_open(self, minute) }
+  }
+
+  @is_open(0) and @is_open_as_each_shift_ends()
+}
+
+fn Hours.is_open_as_each_shift_ends(self) -> Bool {
+  @clauses.all(clause => {
     clause.days.all(day => clause.shifts.all(shift => @is_open(shift.closing_minute(day))))
   })
+}
+
+proof fn stays_open(hours: Hours, minute: Minute) {
+  require hours.is_open(0), hours.is_open_as_each_shift_ends()
+
+  claim hours.is_open(minute)
+  decreases minute
+
+  if minute == 0 { return }
+
+  stays_open(hours, minute - 1)
+
+  // The shift that covers the minute before either goes on or ends now.
+  prove every shift: Shift, day: Day {
+    if shift.covers(day, minute - 1) {
+      shift.covers(day, minute) or shift.closing_minute(day) == minute
+    }
+  }
 }
 
 fn Shift.closing_minute(self, starts_on: Day) -> Minute {

@@ -1,14 +1,14 @@
 // The whole line, for the week and for the calendar's dates, and the rules that its callers rely
 // on.
 import time { Date }
-import ./calendar { Calendar }
+import ./calendar { Calendar, OfficeDay }
 import ./catalog { Catalog, Office, Refusal, has_no_pins }
 import ./date_schedule { SharedFlows }
 import ./flow { DeadEnd, Flow }
 import ./layout
 import ./listening { Pace }
 import ./plan { ChoiceLimit, Plan }
-import ./timetable { Timetable }
+import ./timetable { Period, Timetable }
 import ./week { Minute, MinuteOfDay }
 import ./wording
 
@@ -50,12 +50,125 @@ spec fn rings_every_open_office(flow: Flow, catalog: Catalog, minute: Minute) ->
   }
 }
 
+// Whether a flow answers at that moment, and ends every call as it should if those offices are
+// open.
+spec fn PhoneLine.suits(
+  self,
+  date: Date,
+  minute: MinuteOfDay,
+  catalog: Catalog,
+  period: Period,
+) -> Bool {
+  @flow_at(date, minute) is some(position)
+    and position < @flows.size
+    and @flows[position].suits(catalog, period)
+}
+
+// Whether each weekly slot's flow suits the offices that are usually open at its minutes.
+spec fn follows_weekly_hours(slots: [timetable.Slot], flows: [Flow], catalog: Catalog) -> Bool {
+  every slot in slots {
+    slot.period < flows.size and every minute: Minute {
+      if slot.start <= minute < slot.end {
+        flows[slot.period].suits(catalog, timetable.period_at(catalog.offices, minute))
+      }
+    }
+  }
+}
+
+// A date either has slots of its own, or has the weekly hours and so is served by its weekday's.
+proof fn date_is_served(
+  line: PhoneLine,
+  catalog: Catalog,
+  today: [OfficeDay],
+  date: Date,
+  minute: MinuteOfDay,
+) {
+  require timetable.fills_week_until(line.timetable.slots, week.minutes_per_week)
+  require follows_weekly_hours(line.timetable.slots, line.flows, catalog)
+  require match line.dates.get(date) {
+    some(slots) => date_schedule.fills_day_until(slots, week.minutes_per_day)
+      and date_schedule.follows_hours(slots, line.flows, catalog, today)
+    none => date_schedule.period_at(today, minute)
+      == timetable.period_at(catalog.offices, week.minute_on(date, minute))
+  }
+
+  claim line.suits(date, minute, catalog, date_schedule.period_at(today, minute))
+
+  match line.dates.get(date) {
+    some(slots) => date_schedule.some_slot_has(slots, minute)
+    none => timetable.some_slot_has(
+      line.timetable.slots,
+      week.minutes_per_week,
+      week.minute_on(date, minute),
+    )
+  }
+}
+
 pub fn build(catalog: Catalog, calendar: Calendar, settings: Settings) -> PhoneLine {
+  // One set of key sequences, the plan's, reaches every service in every flow.
+  claim if succeeds {
+    every flow in result.flows {
+      plan.reaches_every_service(flow.keypad_menus(), result.plan.keys, catalog.services)
+        and plan.keeps_pins(flow.keypad_menus(), catalog.services)
+        and plan.is_short(flow.keypad_menus(), settings.limit)
+    }
+  }
+
+  // The keys, the week's schedule and the week's flows are those that there'd be with no calendar.
+  claim if succeeds {
+    weekly = build_week(catalog, settings)
+    result.plan == weekly.plan
+      and result.timetable == weekly.timetable
+      and date_schedule.only_adds(weekly.flows, result.flows, weekly.plan)
+  }
+
+  claim if succeeds {
+    every date, slots in result.dates {
+      calendar.lists(date) and date_schedule.fills_day_until(slots, week.minutes_per_day)
+    }
+  }
+
+  claim if succeeds {
+    every date: Date, minute: MinuteOfDay {
+      result.suits(
+        date,
+        minute,
+        catalog,
+        date_schedule.period_at(calendar.hours_on(date, catalog), minute),
+      )
+    }
+  } by {
+    date_is_served(result, catalog, calendar.hours_on(date, catalog), date, minute)
+  }
+
+  claim if fails {
+    build_week failed or any date: Date, minute: MinuteOfDay {
+      flow.has_dead_end(catalog, date_schedule.period_at(calendar.hours_on(date, catalog), minute))
+    }
+  }
+
   var line = build_week(catalog, settings)
   if calendar.rows.is_empty() { return line }
 
   var shared = SharedFlows.new(line.flows)
-  for date in calendar.dates() {
+  dates = calendar.dates()
+  for index, date in dates {
+    invariant date_schedule.only_adds(line.flows, shared.flows, line.plan)
+    invariant every done, slots in line.dates {
+      date_schedule.fills_day_until(slots, week.minutes_per_day)
+        and date_schedule.follows_hours(
+          slots,
+          shared.flows,
+          catalog,
+          calendar.hours_on(done, catalog),
+        )
+    }
+
+    invariant every done in dates[..index] {
+      line.dates.has(done)
+        or every office in calendar.hours_on(done, catalog) { office.changed_for is none }
+    }
+
     today = calendar.hours_on(date, catalog)
     if today.all(office => office.changed_for is none) { continue }
 
@@ -71,6 +184,12 @@ pub fn build(catalog: Catalog, calendar: Calendar, settings: Settings) -> PhoneL
   }
 
   line.flows = shared.into_flows()
+  prove follows_weekly_hours(line.timetable.slots, line.flows, catalog)
+  prove every date: Date {
+    line.dates.has(date)
+      or every office in calendar.hours_on(date, catalog) { office.changed_for is none }
+  }
+
   line
 }
 
@@ -109,6 +228,10 @@ fn build_week(catalog: Catalog, settings: Settings) -> PhoneLine {
         }
       }
     }
+  }
+
+  claim if succeeds {
+    follows_weekly_hours(result.timetable.slots, result.flows, catalog)
   }
 
   // Apart from its pins, a catalog is only refused for a call that has nowhere to go.

@@ -21,6 +21,15 @@ pub spec fn fills_week_until(slots: [Slot], end: Int) -> Bool {
     and (every i in 1..slots.size { slots[i].start == slots[i - 1].end })
 }
 
+pub proof fn some_slot_has(slots: [Slot], end: Int, minute: Minute) {
+  require fills_week_until(slots, end), minute < end
+
+  claim any slot in slots { slot.start <= minute < slot.end }
+  decreases minute
+
+  if minute > 0 { some_slot_has(slots, end, minute - 1) }
+}
+
 // Whether each slot's period has the right offices open, at every minute of the slot.
 pub spec fn follows_hours(slots: [Slot], periods: [Period], offices: [Office]) -> Bool {
   every slot in slots {
