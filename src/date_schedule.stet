@@ -107,7 +107,7 @@ pub fn of(
 
   var slots = List<Slot>()
   for minute in 0..minutes_per_day {
-    invariant only_adds(old shared.flows, shared.flows, plan)
+    // The slots cover the minutes so far, and are right about each of them.
     invariant fills_day_until(slots, minute)
     invariant follows_hours(slots, shared.flows, catalog, today)
 

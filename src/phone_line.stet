@@ -122,12 +122,14 @@ pub fn build(catalog: Catalog, calendar: Calendar, settings: Settings) -> PhoneL
       and date_schedule.only_adds(weekly.flows, result.flows, weekly.plan)
   }
 
+  // Only a date that's listed can override its weekday, and then it does so for the whole day.
   claim if succeeds {
     every date, slots in result.dates {
       calendar.lists(date) and date_schedule.fills_day_until(slots, week.minutes_per_day)
     }
   }
 
+  // At every minute of every date, each call ends as that date's hours say that it should.
   claim if succeeds {
     every date: Date, minute: MinuteOfDay {
       result.suits(
@@ -141,6 +143,7 @@ pub fn build(catalog: Catalog, calendar: Calendar, settings: Settings) -> PhoneL
     date_is_served(result, catalog, calendar.hours_on(date, catalog), date, minute)
   }
 
+  // A calendar is only refused for a call that has nowhere to go.
   claim if fails {
     build_week failed or any date: Date, minute: MinuteOfDay {
       flow.has_dead_end(catalog, date_schedule.period_at(calendar.hours_on(date, catalog), minute))
@@ -153,6 +156,7 @@ pub fn build(catalog: Catalog, calendar: Calendar, settings: Settings) -> PhoneL
   var shared = SharedFlows.new(line.flows)
   dates = calendar.dates()
   for index, date in dates {
+    // Flows are only added at the end, so the slots of earlier dates stay right.
     invariant date_schedule.only_adds(line.flows, shared.flows, line.plan)
     invariant every done, slots in line.dates {
       date_schedule.fills_day_until(slots, week.minutes_per_day)
@@ -164,6 +168,7 @@ pub fn build(catalog: Catalog, calendar: Calendar, settings: Settings) -> PhoneL
         )
     }
 
+    // A date is only passed over if nobody's hours change on it.
     invariant every done in dates[..index] {
       line.dates.has(done)
         or every office in calendar.hours_on(done, catalog) { office.changed_for is none }
