@@ -289,6 +289,17 @@ test "dates follow the week in the schedule, and share their flows" with scenari
   })
 }
 
+test "a date is scheduled whole, though its only change makes no difference to a call"
+    with scenarios {
+  with_calendar("2027-07-05,a drill,office night,12am-8am 11am-12pm 5pm-12am", () => {
+    expect run_command("catalog.csv --calendar calendar.csv --out line").exit_code == 0
+    entries = read_json("line/schedule.json").root().items().map(entry => "{entry.json()}")
+    monday = entries.filter(entry => entry.contains("monday"))
+    expect entries.filter(entry => entry.contains(`"date"`))
+      == monday.map(entry => entry.replace(`"day":"monday"`, `"date":"2027-07-05"`))
+  })
+}
+
 test "a refused calendar exits with 1, and nothing is printed or written" with scenarios {
   (rows, problem) = each(
     (
