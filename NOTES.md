@@ -66,5 +66,7 @@
 - `always` isn't a calendar's `hours`. A whole day is `00:00-24:00`.
 - Every listed date counts toward the 1,000, even if it changes nothing. A row that would go past that
   is a bad row.
+- Each bad row is reported once, for its first fault. A stray quote ends the reading, so the rows after
+  it are only checked once it's mended.
 - A calendar with headings and no rows is the same as none. One that lacks a heading exits with 1.
 - `--at` takes a time from `00:00` to `23:59`, with two digits for the hour.

@@ -1,21 +1,30 @@
 # Phone menus by demand
 
 Builds a city's telephone menus from its service catalog. It groups the services by topic, puts the
-common ones where they're heard soonest, and writes separate menus for closed hours.
+common ones where they're heard soonest, and writes separate menus for closed hours and holidays.
 
     stet build && cp tmp/main tmp/phone-menus
     tmp/phone-menus examples/city.csv                   # prints the menus, and the wait for each service
     tmp/phone-menus examples/city.csv --out tmp/line    # also writes the files
+    tmp/phone-menus examples/city.csv --calendar examples/holidays.csv --at "2027-07-05 10:00"
 
 | Option | |
 |-|-|
+| `--calendar FILE` | Holidays and other dates with special hours. |
 | `--out FOLDER` | The folder to write. It has to be new, empty or an earlier run's. |
+| `--at "2027-07-05 10:00"` | Prints how each service's call ends at that minute, in place of the menus. |
 | `--max-choices N` | The most choices in one menu, from 2 to 9. The default is 5. |
 | `--words-per-minute N` | How fast the voice speaks. The default is 150. |
 | `--greeting TEXT` | The first words of every call. The default sends emergencies to 911. |
 
-It exits with 1 if no menus can be built from the catalog, and with 2 for a wrong option or a file
-that can't be read or written.
+It exits with 1 if no menus can be built from the catalog and the calendar, and with 2 for a wrong
+option or a file that can't be read or written.
+
+`--at` prints `KEYS | LABEL | ENDING` for each service, in the catalog's order. The ending is
+`transfer NUMBER`, `voicemail NUMBER` or `message TEXT`. It doesn't affect the files.
+
+**Each run resets the folder's permissions.** It makes the folder and its files anew, with your own
+group and umask. If the phone system reads them under another account, give it access after each run.
 
 ## The catalog
 The catalog is a CSV file in UTF-8, with these eight columns in any order. Others are ignored.
@@ -41,15 +50,43 @@ A menu that's too long ends with "For more options, press pound", so keys can lo
 **Keys that aren't pinned can move whenever the catalog changes.** To keep the ones that you've
 published, copy them into `pin`.
 
+## The calendar
+The calendar is read as the catalog is, and has these four columns.
+
+    date,name,offices,hours
+    2027-12-24,Christmas Eve,all,8am-12pm
+    2027-08-02 to 2027-08-06,repairs,topic streets,closed
+
+| Column | |
+|-|-|
+| `date` | One date, or a range that includes both ends. A calendar covers at most 1,000 different dates. |
+| `name` | The words in "It's closed today for …" and "For …, it's open today from 8 AM to noon." |
+| `offices` | `all`, which includes fallback-only rows, `topic NAME` or `office ID`. |
+| `hours` | `closed`, `usual`, or times such as `8am-12pm 1pm-3pm`, without days and never past midnight. |
+
+On each date an office follows just one row: its own, else its topic's, else `all`. Its own row replaces
+its hours, and so can open it. The other two only shorten its weekly hours, and **leave alone an office
+that never closes.** A row governs from midnight to midnight, even across an overnight shift.
+
+Fallbacks follow that date's hours. While an office whose hours have changed is closed, its callers hear
+the row's name and that day's times in place of its weekly hours.
+
+Two rows can't give one date for the same `offices`. Each bad row is reported by its line, and a calendar
+that leaves some call nowhere to go is refused, with the first such date and time.
+
 ## The files
 - `schedule.json` says which flow answers on each `day`, `from` one time to just before `until`.
+  Then come entries with a `date` in place of `day`, in time order. They cover the whole of each date on
+  which some office's hours change, and **the phone system has to follow them** in place of its weekday's.
 - `flows/period-01.json` and so on have a call flow for each set of offices that are open together.
+  The week's come first, and then any more that the dates need.
   Play the `greeting`, and go to `menus[0]`. A menu plays its `say`, and the caller's key picks one of
   its `choices`, whose `next` is a position in `menus` or in `services`. A service plays its `say`,
   and its `then` is a `transfer`, a `voicemail` or `hang_up`.
 - `script.txt` has each line to record, with the name of its clip. A name depends only on the words,
   so after a change you record just the new ones.
-- `chart.html` is a page for operators to print: keys, numbers, hours, fallbacks and an A to Z index.
+- `chart.html` is a page for operators to print: keys, numbers, hours, fallbacks, the calendar's rows
+  and an A to Z index.
 
 ## How the order is chosen
 A caller is taken to hear each menu up to the right choice, and to spend 2 seconds on each key. The
@@ -63,7 +100,11 @@ If the check failed, the program would stop with a panic. That it always passes 
 
 **Proved,** of the flows and the schedule before they're written as JSON:
 - A service has the same keys in every flow. That the voice names those keys is only tested.
-- Every minute of the week belongs to exactly one flow.
+- Every minute of every date belongs to exactly one flow.
+- A calendar leaves the keys, the weekly schedule and the weekly flows as they'd be without it, and
+  overrides no date that it doesn't list.
+- Who is open on a date is as "The calendar" says. So only an office's own row can open it outside its
+  weekly hours, or close it if it's always open. The next three points go by each date's hours.
 - A flow only transfers to the number of an office that's open at every minute when that flow answers.
   If two rows share a number, it's enough that one of them is open.
 - A service whose office is open is always transferred to that office.
@@ -71,14 +112,16 @@ If the check failed, the program would stop with a panic. That it always passes 
   however long that is. A message is played in its own words, as the last thing before hanging up.
 - Once its rows have been read, a catalog is refused only because of its pins, or because some call,
   at some minute, has nowhere to go. That a refusal of pins is fair is only tested.
+- Once its rows have been read, a calendar is refused only because some call has nowhere to go.
 
 **Proved,** of the whole command: its only change to any file is to replace a folder, after the line
 has been built and a search for other people's files in that folder has found none. Once the save has
 reported success, the run doesn't fail. The search and the save themselves are only tested.
 
-The proofs begin with the catalog as it was read, and don't rule out a panic. They take two small
-functions on trust, which are only tested: the one that follows keys through the menus, and the one
-that puts an office's shifts together to say whether it's open.
+The proofs begin with the catalog and the calendar as they were read, and don't rule out a panic. They
+take five small functions on trust, which are only tested. Those follow keys through the menus, put an
+office's shifts together to say whether it's open, find a date's place in the week, pick out a date's
+rows, and look a moment up in the schedule.
 
 **Only tested:**
 - *Reading the catalog, and writing the files.* Tests dial every key in the written flows of generated
@@ -86,8 +129,15 @@ that puts an office's shifts together to say whether it's open.
   minute. Each call's keys, words and ending, and the opening hours that it speaks, are compared with
   a plain model. The chart and the script are compared with the flows, as are the sample city's
   printed keys. No test looks at the chart in a browser.
+- *Reading the calendar, and what's said and written for its dates.* Generated calendars have up to 8
+  rows over nine dates. Every call on those dates is compared with a plain model, with the hours that it
+  speaks, and so are the dates in the schedule, their order, and the first dead end. No new flow repeats
+  another. The chart's calendar rows are tried on one example.
+- *That `--at` says what the files would do.* It's compared with the written files at the first and last
+  minute of each entry, on those calendars.
 - *That hours are read as they were meant, or refused.* Generated days have am or pm left off any of
-  their times, or two sets of hours. NOTES.md's open questions have two slips that still pass.
+  their times, or two sets of hours. Two slips still pass, as NOTES.md says: `01:00-05:00` for the
+  afternoon, and a day's own hours that were meant to replace ones that they don't overlap.
 - *That no two choices in a menu have the same words,* with names that are drawn to clash.
 - *That pins are refused only when no menus could keep them.* Freely chosen pins, for up to 16
   services, are compared with a count of the room in each menu.

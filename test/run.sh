@@ -13,3 +13,8 @@ test "$(ls line/flows | wc -l)" -eq 6
 cp -R line first
 "$PROGRAM" city.csv --out line > /dev/null
 diff -r first line
+
+# On a holiday, a call for a closed office goes to the dispatcher.
+cp "$(dirname "$0")/../examples/holidays.csv" .
+"$PROGRAM" city.csv --calendar holidays.csv --at '2027-07-05 10:00' > report
+grep -q ' | a broken traffic signal | transfer 555-0199$' report
