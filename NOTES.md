@@ -1,11 +1,12 @@
 # Notes
 
 ## Open questions
-- **Should a calendar row that changes nothing get a warning?** Today it doesn't. So `all,10am-4pm` on a
-  Sunday opens nobody, and `topic police,closed` leaves a desk that never closes ringing, both in
-  silence. `--at` shows it.
-- **Should callers hear of a closure before its date?** Today they don't. On the eve of a holiday they
-  hear "It's open Monday through Friday", since a calendar changes no date that it doesn't list.
+- **Should the operator's 0 count toward `--max-choices`?** Today it does, by rule 2. So menus get more
+  pages, and `--max-choices 2` is refused unless there's at most one service besides the operator.
+- **Should `--operator` override a pin?** Today it doesn't, by rule 4. A run is refused if another
+  service's pin has a 0 in it, or if the operator's own pin would no longer reach it.
+- **Should the operator leave its topic in the calendar too?** Today it leaves only the topic's menu, so
+  `topic NAME,closed` still closes its office. Otherwise the option could ring a closed desk.
 
 ## Rules that must always hold
 1. I can reach every service from the main menu, at any time on any date.
@@ -19,14 +20,16 @@
    exception is a disk that fails just after the swap, which may leave all the new files.
 8. A calendar changes no call on a date that it doesn't list.
 9. `--at` tells me what the written files would do at that minute.
+10. With `--operator`, whichever menu I'm in, pressing 0 does just what it does on the main menu.
 
 ## Other rules
 - Menus have two levels, the main menu and the topics, so a pin has at most two digits.
-- Choices are read in the order 1 to 9, 0, pound. Pound counts as a choice, and only a pin uses 0.
+- Choices are read in the order 1 to 9, 0, pound. Each counts as a choice. Only a pin or `--operator`
+  uses 0.
 - Choices that aren't pinned take the lowest free keys, and fill each page before the next.
-- A service is offered in one place. On the main menu it's read before its own topic, even if that
-  lengthens the wait. If the pins don't allow that, they win, with a warning. No key is skipped to
-  avoid it, so it can also happen when pins take every choice on the main menu's last page.
+- Any service but the operator is offered in one place. On the main menu it's read before its own topic,
+  even if that lengthens the wait. If the pins don't allow that, they win, with a warning. No key is
+  skipped to avoid it, so it can also happen when pins take every choice on the main menu's last page.
 - A service has one call volume for all hours, and the order is chosen for the wording of open hours.
 - A topic has no menu of just one service, unless a pin asks for it.
 - Pins that clash, or that fill a menu which needs another choice, are refused.
@@ -56,7 +59,18 @@
 - An output folder that holds any file but this program's is refused, so keep recordings elsewhere.
   Edits to the program's own files are lost at the next run.
 
+## Other rules of `--operator`
+- The operator doesn't count among its topic's services, so a topic that's left with one has no menu.
+  There's no warning that the operator is read after that topic.
+- Its own pin shapes no menu. One such as `1 0` is accepted if the menus have that 0 anyway.
+- While its office is closed, every menu offers it in the words for its fallback, as for any service.
+- All its callers are taken to press 0 on the main menu's first page. Anyone who presses pound has
+  heard it offered first, and that counts in their wait.
+- A catalog's bad rows are reported before a wrong id, and a wrong id before a calendar's bad rows.
+
 ## Other rules of the calendar
+- A row that changes nothing gets no warning, since holidays often fall on weekends.
+- Callers don't hear of a closure before its date.
 - The calendar changes an office's hours on a date only if some minute of that date differs from its
   weekly hours. So callers of an office that's closed on Sundays anyway hear its weekly hours then.
 - An office never closes if it's open at every minute of the week, however its hours are written.
