@@ -29,11 +29,14 @@ pub spec fn has_no_pins(topics: [Topic]) -> Bool {
   every topic in topics { topic.is_unpinned() }
 }
 
-pub fn topics(services: [Service], pace: Pace) -> List<Topic> {
+// The operator is in none of the topics.
+pub fn topics(services: [Service], pace: Pace, operator: Size?) -> List<Topic> {
   claim if catalog.has_no_pins(services) { succeeds and has_no_pins(result) }
 
   var by_name = Map<Text, Topic>()
-  for index, pin in pins.of(services) {
+  for index, pin in pins.of(services, operator) {
+    if index == operator { continue }
+
     service = services[index]
     edit topic = by_name.get_or_insert(service.topic, Topic {
       name: service.topic,

@@ -4,11 +4,13 @@ import ./grouping { Entry, Topic }
 import ./keypad { Key }
 import ./listening { Pace }
 import ./paging { Pager }
+import ./pins
 import ./plan { Choice, ChoiceLimit, Menu, Plan }
 import ./shortcuts
 import ./wording
 
-pub fn design(services: [Service], limit: ChoiceLimit, pace: Pace) -> Plan {
+// `operator` is the position of the service that every menu offers on 0.
+pub fn design(services: [Service], limit: ChoiceLimit, pace: Pace, operator: Size? = none) -> Plan {
   require not services.is_empty()
 
   claim if succeeds {
@@ -17,17 +19,28 @@ pub fn design(services: [Service], limit: ChoiceLimit, pace: Pace) -> Plan {
       and plan.is_short(result.menus, limit)
   }
 
-  claim if catalog.has_no_pins(services) { succeeds }
+  claim if catalog.has_no_pins(services) { fails == is_crowded_out(services, limit, operator) }
 
-  pager = Pager.new(limit, pace)
-  topics = shortcuts.choose(grouping.topics(services, pace), pager)
-  var draft = Draft { menus: [], keys: List.filled(services.size, List<Key>()) }
+  if operator is not none and limit == 2 and services.size > 2 {
+    fail refusal("the operator leaves no room for the other services: allow more than 2 choices")
+  }
+
+  pager = Pager.new(limit, pace, operator.map(index => services[index]))
+  topics = shortcuts.choose(grouping.topics(services, pace, operator), pager)
+  var draft = Draft { limit, menus: [], keys: List.filled(services.size, List<Key>()) }
   draft.add_pages("the main menu", grouping.main_menu(topics), [], topics, pager)
-  plan.checked(draft.menus, draft.keys, services, limit)
+  if operator is some(index) { draft.add_operator(index, services[index]) }
+
+  plan.checked(draft.menus, draft.keys, services, limit, operator)
     else panic("the menus that were drafted break a rule")
 }
 
-type Draft { menus: List<Menu>, keys: List<List<Key>> }
+// Menus that have one choice besides the operator can't branch, so they reach one other service.
+pub spec fn is_crowded_out(services: [Service], limit: ChoiceLimit, operator: Size?) -> Bool {
+  operator is not none and limit - 1 == 1 and services.size - 1 > 1
+}
+
+type Draft { limit: ChoiceLimit, menus: List<Menu>, keys: List<List<Key>> }
 
 // Adds a menu for each page of `entries`, and the menus of the topics among them. `keys` leads to
 // the first page, which is the first menu that's added.
@@ -43,12 +56,14 @@ fn Draft.add_pages(
 
   items = grouping.items_of(entries)
   var seats = pager.draft(items) else fail refusal(
-    "the pins leave no room in {name}: remove one, or allow more than {pager.limit} choices"
+    "the pins leave no room in {name}: remove one, or allow more than {@limit} choices"
   )
   pager.improve(items, edit seats)
 
   first_page = @menus.size
-  last_page = first_page + seats[seats.size - 1].spot.page
+
+  // The main menu has a page even if the operator is the only service.
+  last_page = first_page + (seats.last()?.spot.page else 0)
   @menus.grow_to(last_page + 1, [])
   for seat in seats {
     path = keys + List.filled(seat.spot.page, Key.pound) + [seat.spot.key]
@@ -63,12 +78,25 @@ fn Draft.add_pages(
       :topic(index) => {
         topic = topics[index]
         @menus[page].push(Choice { key, label, next: :menu(@menus.size) })
-        @add_pages("the menu for {topic.name}", topic.inside, path, topics, pager)
+        @add_pages("the menu for {topic.name}", topic.inside, path, topics, pager.in_topic())
       }
     }
   }
 
   for page in first_page..last_page {
     @menus[page].push(Choice { key: :pound, label: wording.more_options, next: :menu(page + 1) })
+  }
+}
+
+// Puts the operator in the place that the pager left for it on every page.
+fn Draft.add_operator(edit self, index: Size, operator: Service) {
+  for edit menu in @menus {
+    place = menu.count(choice => choice.key != :pound)
+    menu.insert(place, Choice { key: :zero, label: operator.label, next: :service(index) })
+  }
+
+  @keys[index] = [:zero]
+  if operator.pin is some(pin) and plan.dial(@menus, pin) != index {
+    fail refusal("{pins.describe(operator)}: the operator is on 0, so those keys wouldn't reach it")
   }
 }

@@ -12,8 +12,8 @@ fn service(label: Str, topic: Str, calls: Calls, pin: Str = "") -> Service {
   Service { label, topic, calls, pin: keys, office: 0 }
 }
 
-fn keys_of(services: [Service], limit: ChoiceLimit) -> List<Text> {
-  design(services, limit, pace).keys.map(keys => keypad.written(keys))
+fn keys_of(services: [Service], limit: ChoiceLimit, operator: Size? = none) -> List<Text> {
+  design(services, limit, pace, operator).keys.map(keys => keypad.written(keys))
 }
 
 // Two topics of three services each, and none much more common than the rest of its topic.
@@ -87,6 +87,64 @@ test "a service that's crowded out of its topic is read before it, however rare 
   for key in 1..=3 { services.push(service("p{key}", "streets", 100, "2 {key}")) }
   services.push(service("snow", "streets", 0))
   expect keys_of(services, 3).last() == "1"
+}
+
+fn desk(pin: Str = "") -> List<Service> { [service("an operator", "streets", 5, pin)] }
+
+test "the operator takes one of the choices on every page" {
+  plan = design(desk() + town(), 3, pace, operator: 0)
+  expect plan.menus.map(menu => keypad.written(menu.map(choice => choice.key)))
+    == ["1 2 0", "1 0 #", "1 2 0", "1 0 #", "1 2 0"]
+}
+
+test "a topic that the operator leaves with one service, or none, has no menu" {
+  expect keys_of(desk() + town()[2..4], 5, operator: 0) == ["0", "2", "1"]
+  expect keys_of(desk(), 5, operator: 0) == ["0"]
+}
+
+test "two choices leave room for the operator and one other service" {
+  pin = each("1", "# # 7", "# 2 # 1")
+  expect keys_of(desk() + [service("snow", "streets", 1, pin)], 2, operator: 0) == ["0", pin]
+  expect keys_of(desk() + town()[..1], 2, operator: 0) == ["0", "1"]
+  expect design(desk() + town()[..2], 2, pace, operator: 0) fails Refusal(e)
+    and e.problems
+      == ["the operator leaves no room for the other services: allow more than 2 choices"]
+}
+
+test "pins that leave no room for the operator are refused" {
+  services = desk() + List.filled_by(3, i => service("p{i}", "trash", 1, "1 {i + 1}"))
+  expect design(services, 3, pace) succeeds
+  expect design(services, 3, pace, operator: 0) fails Refusal(e)
+    and e.problems
+      == ["the pins leave no room in the menu for trash: remove one, or allow more than 3 choices"]
+}
+
+test "no other service's pin can use the operator's key" {
+  pin = each("0", "# 0", "1 0", "0 1", "1 # 0")
+  expect design(desk() + [service("snow", "streets", 1, pin)], 5, pace, operator: 0) fails Refusal(
+    e
+  ) and e.problems == ["\"snow\" (pin {pin}): 0 is the operator's key in every menu"]
+}
+
+test "the operator's own pin is accepted only if it still leads there" {
+  others = [service("snow", "streets", 1, "1 1"), service("bins", "trash", 1, "# 1")]
+  (pin, is_kept) = each(
+    ("0", true),
+    ("1 0", true),
+    ("# 0", true),
+    ("3", false),
+    ("1 2", false),
+    ("2 0", false),
+    ("1 # 0", false),
+    ("0 0", false),
+  )
+  if is_kept {
+    expect keys_of(desk(pin) + others, 5, operator: 0) == ["0", "1 1", "# 1"]
+  } else {
+    expect design(desk(pin) + others, 5, pace, operator: 0) fails Refusal(e)
+      and e.problems
+        == ["\"an operator\" (pin {pin}): the operator is on 0, so those keys wouldn't reach it"]
+  }
 }
 
 type TopicNumber = Int where 0 <= it <= 5

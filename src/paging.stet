@@ -1,5 +1,6 @@
 // Puts a list of choices in order, and splits it into pages that are short enough. Each page but
 // the last ends with "for more options, press pound".
+import ./catalog { Service }
 import ./keypad { Key }
 import ./listening { Pace, key_press }
 import ./plan { ChoiceLimit }
@@ -21,11 +22,23 @@ pub Cost is Ordered
 // An item, by its position among those that were given, and where it went.
 pub data Seat { item: Size, spot: Spot }
 
-pub data Pager { limit: ChoiceLimit, time_to_turn_page: Int }
+// `page_size` is how many choices a page has for its items and its pound key.
+pub data Pager { page_size: Int, time_to_turn_page: Int, operator_calls: Int = 0 }
 
-pub fn Pager.new(limit: ChoiceLimit, pace: Pace) -> Pager {
-  Pager { limit, time_to_turn_page: pace.time_to_offer(wording.more_options) + key_press }
+// Makes the main menu's pager. The operator isn't an item. It takes one choice from every page, and
+// is read out after the page's items and before its pound key.
+pub fn Pager.new(limit: ChoiceLimit, pace: Pace, operator: Service? = none) -> Pager {
+  time_to_turn_page = pace.time_to_offer(wording.more_options) + key_press
+  service = operator else return Pager { page_size: limit, time_to_turn_page }
+  Pager {
+    page_size: limit - 1,
+    time_to_turn_page: pace.time_to_offer(service.label) + time_to_turn_page,
+    operator_calls: service.calls,
+  }
 }
+
+// The operator's own callers never get as far as a topic's menu.
+pub fn Pager.in_topic(self) -> Pager { Pager { ..self, operator_calls: 0 } }
 
 // Whether `a` saves more waiting by going before `b` than `b` would by going before `a`. On one
 // page with no pins, sorting by this gives the shortest average wait (Smith's rule).
@@ -99,12 +112,14 @@ fn next_to_seat(
 
 // Returns a spot for each item, in reading order. Pages fill up from the first, and from key 1.
 fn Pager.spots(self, items: [Item]) -> List<Spot>? {
+  require @page_size > 1 or items.size <= 1  // Or else pound keys would fill page after page.
+
   pins = items.filter_map(item => item.pin)
   var spots = List<Spot>(), unpinned = items.size - pins.size, page: Size = 0
   loop {
     pinned_here = pins.count(pin => pin.page == page)
-    is_last = pinned_here + unpinned <= @limit and pins.all(pin => pin.page <= page)
-    var room = @limit - pinned_here - if is_last { 0 } else { 1 }
+    is_last = pinned_here + unpinned <= @page_size and pins.all(pin => pin.page <= page)
+    var room = @page_size - pinned_here - if is_last { 0 } else { 1 }
     if room < 0 { return none }
 
     for key in Key.all {
@@ -129,6 +144,7 @@ pub fn Pager.cost(self, items: [Item], seats: [Seat]) -> Cost {
     item = items[seat.item]
     heard += item.time_to_offer
     cost.wait += i128(item.calls) * (heard + seat.spot.page * @time_to_turn_page + key_press)
+    if seat.spot.page == 0 { cost.wait += i128(@operator_calls) * item.time_to_offer }
     if item.topic is some(topic) and is_heard[topic] { cost.hidden += 1 }
     is_heard[seat.item] = true
   }
@@ -148,7 +164,7 @@ pub fn Pager.improve(self, items: [Item], edit seats: List<Seat>) {
   loop {
     cost_before = lowest
     for first in 0..movable.size {
-      for last in first + 1..min(first + 2 * @limit, movable.size) {
+      for last in first + 1..min(first + 2 * @page_size, movable.size) {
         for move in Move.all {
           move.apply(edit seats, movable[first..last + 1])
           cost = @cost(items, seats)

@@ -8,17 +8,26 @@ import ./paging { Spot }
 // topic free.
 pub data Pin { topic: Spot?, service: Spot }
 
-// Returns the pin of each service.
-pub fn of(services: [Service]) -> List<Pin?> {
+// Returns the pin of each service. The operator gets none, since its keys are settled already.
+pub fn of(services: [Service], operator: Size? = none) -> List<Pin?> {
   claim if catalog.has_no_pins(services) {
     succeeds and every pin in result { pin is none }
   }
 
   var pins = List<Pin?>(), problems = List<Text>()
-  for service in services {
+  for position, service in services {
     keys = service.pin else {
       pins.push(none)
       continue
+    }
+
+    if position == operator {
+      pins.push(none)
+      continue
+    }
+
+    if operator is not none and keys.has(:zero) {
+      problems.push("{describe(service)}: 0 is the operator's key in every menu")
     }
 
     pin = split(keys)
@@ -77,7 +86,7 @@ fn clash(a: Service, a_pin: Pin, b: Service, b_pin: Pin) -> Text? {
   none
 }
 
-fn describe(service: Service) -> Text {
+pub fn describe(service: Service) -> Text {
   keys = service.pin else panic("only pinned services are described")
   "\"{service.label}\" (pin {keypad.written(keys)})"
 }

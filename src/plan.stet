@@ -14,8 +14,13 @@ pub data Choice { key: Key, label: Text, next: Next }
 // The choices in the order in which they're read out.
 pub type Menu = List<Choice>
 
-// The first menu is the main one. `keys` has each service's key sequence.
-pub type Plan { pub readonly menus: List<Menu>, pub readonly keys: List<List<Key>> }
+// The first menu is the main one. `keys` has each service's key sequence. `operator` is the
+// service that every menu offers on 0, and its key sequence is the main menu's 0.
+pub type Plan {
+  pub readonly menus: List<Menu>,
+  pub readonly keys: List<List<Key>>,
+  pub readonly operator: Size?,
+}
 
 // Returns the service that a caller reaches by pressing exactly these keys.
 pub fn dial(menus: [Menu], keys: [Key]) -> Size? {
@@ -52,6 +57,7 @@ pub fn checked(
   take keys: List<List<Key>>,
   services: [Service],
   limit: ChoiceLimit,
+  operator: Size? = none,
 ) -> Plan? {
   claim if result is some(plan) {
     reaches_every_service(plan.menus, plan.keys, services)
@@ -63,10 +69,22 @@ pub fn checked(
   if not menus.all(menu => 1 <= menu.size <= limit and has_rising_keys(menu)) { return none }
   for index, service in services {
     if dial(menus, keys[index]) != index { return none }
-    if service.pin is some(pin) and pin != keys[index] { return none }
+    if service.pin is some(pin) and dial(menus, pin) != index { return none }
+
+    required_keys: List<Key>? = if index == operator { [:zero] } else { service.pin }
+    if required_keys is some(required) and required != keys[index] { return none }
   }
 
-  Plan { menus, keys }
+  if operator is some(service) and not menus.all(menu => has_only_on_zero(menu, service)) {
+    return none
+  }
+
+  Plan { menus, keys, operator }
+}
+
+fn has_only_on_zero(menu: [Choice], service: Size) -> Bool {
+  menu.any(choice => choice.key == :zero)
+    and menu.all(choice => (choice.key == :zero) == (choice.next == :service(service)))
 }
 
 // This also rules out two choices with one key.

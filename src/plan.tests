@@ -47,3 +47,22 @@ test "the check refuses a long menu and a key that's used twice" {
   menus[0][2].key = :two
   expect checked(menus, sample_keys, services, 3) is none
 }
+
+test "the check refuses a menu whose 0 isn't the operator's only key" {
+  var menus = sample_menus(), keys = copy sample_keys
+  zero = Choice { ..menus[0].remove(0), key: :zero }
+  for edit menu in menus { menu.insert(1, zero) }
+  keys[0] = [:zero]
+  var services = List.filled(3, service())
+  expect checked(menus, keys, services, 3, operator: 0) is not none
+
+  match each(0..5) {
+    0 => _ = menus[2].pop()
+    1 => menus[2][1].next = :service(1)
+    2 => menus[2].insert(1, Choice { ..zero, key: :two })
+    3 => keys[0] = [:two, :zero]
+    else => services[0].pin = [:one]
+  }
+
+  expect checked(menus, keys, services, 3, operator: 0) is none
+}

@@ -95,7 +95,9 @@ fn total_cost(topics: [Topic], inside_waits: [i128], pager: Pager) -> Cost? {
   Cost { ..main, wait: main.wait + inside_waits.sum() }
 }
 
-fn inside_wait(topic: Topic, pager: Pager) -> i128? { draft_cost(topic.inside, pager)?.wait }
+fn inside_wait(topic: Topic, pager: Pager) -> i128? {
+  draft_cost(topic.inside, pager.in_topic())?.wait
+}
 
 fn draft_cost(entries: [Entry], pager: Pager) -> Cost? {
   items = items_of(entries)
