@@ -1,4 +1,5 @@
 // The service catalog: what the city offers, and who answers the phone for it.
+import unicode
 import ./hours { Hours }
 import ./keypad { Key }
 
@@ -19,6 +20,12 @@ pub spec fn has_no_pins(services: [Service]) -> Bool {
 // Each service has an office of its own. The other offices only take calls as fallbacks.
 pub data Catalog { services: List<Service>, offices: List<Office> }
   where every service in services { service.office < offices.size }
+
+// Returns the position of the service with that id. An office that's in no menu isn't a service.
+pub fn Catalog.find_service(self, id: Str) -> Size? {
+  wanted = unicode.name_key(id)
+  @services.find_where(service => unicode.name_key(@offices[service.office].id) == wanted)
+}
 
 // Why no menus can be built, with a sentence for each thing that staff have to mend.
 pub data Refusal { problems: List<Text> }

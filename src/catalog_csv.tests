@@ -100,3 +100,14 @@ test "a file that isn't a catalog is refused" {
   expect problems_in("{heading}a,t,l,1,1,closed,message Sorry, no.,\n")
     == ["line 2: a row has a different number of cells than the header"]
 }
+
+test "a service is found by its id in any case, past the offices that are in no menu" {
+  catalog = parse("""
+    id,topic,label,calls,phone,hours,fallback,pin
+    night,(fallback only),the night crew,,199,always,,
+    holes,streets,potholes,1,101,closed,transfer night,
+    Recepción,help,an operator,1,100,always,,
+    """)
+  expect catalog.find_service("RECEPCIÓN") == 1
+  expect catalog.find_service("night") is none
+}

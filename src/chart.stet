@@ -25,7 +25,7 @@ pub fn html(catalog: Catalog, calendar: Calendar, line: PhoneLine) -> Html {
     {style}
     <h1>Phone menu chart</h1>
     <p>The keys are the same by day and night. The # key goes on to more options.</p>
-    <h2>Menus</h2>
+    {operator_note(catalog, line.plan.operator)}<h2>Menus</h2>
     <table>
     <thead><tr><th>Keys</th><th>Choice</th><th>Phone</th><th>Open</th><th>When closed</th></tr></thead>
     {lines.map(each_line => menu_row(each_line, catalog))}</table>
@@ -39,6 +39,11 @@ pub fn html(catalog: Catalog, calendar: Calendar, line: PhoneLine) -> Html {
     </html>
 
     """
+}
+
+fn operator_note(catalog: Catalog, operator: Size?) -> Html {
+  service = catalog.services[operator else return ""]
+  "<p>0 works in every menu, and on every page of one. It's the key for {service.label}.</p>\n"
 }
 
 fn menu_row(line: Line, catalog: Catalog) -> Html {

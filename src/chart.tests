@@ -71,6 +71,17 @@ test "the chart lists the calendar's rows in date order, even those that change 
   expect not town_chart().contains("special hours")
 }
 
+test "the chart lists the operator once, and says that 0 works in every menu" {
+  written = written_files("{town}\ndesk,water,the <desk>,1,100,always,,", 5, operator: 2)
+  expect rows_under(written, "Menus").map(row => row[..2].join("|"))
+    == ["2|water", "2 1|a water leak", "2 2|bills &amp; &lt;fees&gt;", "0|the &lt;desk&gt;"]
+  expect rows_under(written, "Services from A to Z").map(item => copy item[1])
+    == ["0", "2 2", "2 1"]
+  expect without_tags(contents(written, "chart.html"))
+    .has("0 works in every menu, and on every page of one. It's the key for the &lt;desk&gt;.")
+  expect not town_chart().contains("every menu")
+}
+
 // The chart has the services in the order in which they're read out, each below its own topic.
 fn expect_keys_of_every_flow(written: [File], limit: Int) {
   rows = rows_under(written, "Menus")

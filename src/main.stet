@@ -1,4 +1,4 @@
-// phone-menus CATALOG [--calendar FILE] [--out FOLDER] [--at MOMENT]
+// phone-menus CATALOG [--calendar FILE] [--operator ID] [--out FOLDER] [--at MOMENT]
 //
 // Exits with 1 if no menus can be built from the catalog and the calendar, and with 2 for a wrong
 // option or a file that can't be read or written.
@@ -36,6 +36,7 @@ claim before file_trees.save_tree_with(folder, _, _) {
 data Options {
   catalog: cli.File,  // a CSV file with a row for each service
   calendar: cli.File?,  // a CSV file of holidays and other special dates
+  operator: Text?,  // the id of a service to offer on key 0 of every menu
   out: cli.File?,  // the folder to write, in place of an earlier run's
   at: CityTime?,  // print how each call ends then, as in "2027-07-05 10:00"
   max_choices: ChoiceLimit = 5,  // the most choices in one menu
@@ -47,9 +48,14 @@ data Options {
 type Greeting = Text where not unicode.trim(it).is_empty(), "can't be blank"
 
 Options is cli.Cli {
-  catalog as "CATALOG", calendar as "--calendar FILE", out as "--out FOLDER", at as "--at MOMENT"
+  catalog as "CATALOG",
+  calendar as "--calendar FILE",
+  operator as "--operator ID",
+  out as "--out FOLDER",
+  at as "--at MOMENT"
 }
 
+data UnknownOperator { id: Text }
 data WriteFailed { reason: Text }
 
 // The files are saved last, so that a run that fails at anything else leaves the last good ones.
@@ -57,6 +63,11 @@ fn run(options: Options) {
   claim if fails { output_folder.save never returned _ }
 
   catalog = catalog_csv.parse(io.read_text(options.catalog.path()))
+  operator: Size? = match options.operator {
+    some(id) => catalog.find_service(id) else fail UnknownOperator { id }
+    none => none
+  }
+
   calendar = match options.calendar {
     some(file) => calendar_csv.parse(io.read_text(file.path()), catalog)
     none => Calendar {}
@@ -64,7 +75,7 @@ fn run(options: Options) {
 
   pace = Pace { words_per_minute: options.words_per_minute }
   greeting = unicode.words(options.greeting).join(" ")  // A clip is one line of the script.
-  settings = Settings { limit: options.max_choices, pace, greeting }
+  settings = Settings { limit: options.max_choices, pace, greeting, operator }
   line = phone_line.build(catalog, calendar, settings)
   for warning in outline.warnings(line.plan, catalog.services) {
     io.print_error("phone-menus: warning: {warning}")
@@ -94,6 +105,8 @@ fn main() -> u8 {
         for problem in refusal.problems { _ = report_error(1, problem) }
         return 1
       }
+      UnknownOperator(e) =>
+        return report_error(2, "--operator: no service in the menus has the id \"{e.id}\"")
       WriteFailed(e) => return report_error(2, e.reason)
       io.Error(e) => return report_error(2, "{e}")
     }

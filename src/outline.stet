@@ -8,7 +8,16 @@ import ./plan { Plan }
 // `service` is none for a topic.
 pub data Line { keys: List<Key>, label: Text, service: Size?, is_in_topic: Bool }
 
+// Lists each service once, so the operator is only at the main menu's first 0.
 pub fn lines(plan: Plan) -> List<Line> {
+  spoken_lines(plan).filter(line => not line.is_repeat(plan))
+}
+
+fn Line.is_repeat(self, plan: Plan) -> Bool {
+  @service is some(service) and @keys != plan.keys[service]
+}
+
+fn spoken_lines(plan: Plan) -> List<Line> {
   var found = List<Line>()
   add_lines(edit found, plan, 0, [])
   found
@@ -39,7 +48,7 @@ pub fn warnings(plan: Plan, services: [Service]) -> List<Text> {
     }
 
     topic = services[service].topic
-    if not line.is_in_topic and topics_heard.has(topic) {
+    if service != plan.operator and not line.is_in_topic and topics_heard.has(topic) {
       found.push(
         "the pins put \"{line.label}\" after \"{topic}\", where its callers may look for it"
       )
@@ -52,10 +61,10 @@ pub fn warnings(plan: Plan, services: [Service]) -> List<Text> {
 // What the command prints: the menus, and how long callers wait.
 pub fn report(plan: Plan, services: [Service], pace: Pace) -> Text {
   var rows: List<List<Text>> = [["Keys", "Choice", "Calls", "Wait"]]
-  for line in lines(plan) {
+  for line in spoken_lines(plan) {
     indent = if line.is_in_topic { "  " } else { "" }
     var row: List<Text> = [keypad.written(line.keys), "{indent}{line.label}"]
-    if line.service is some(service) {
+    if line.service is some(service) and not line.is_repeat(plan) {
       row.push(services[service].calls.with_commas())
       row.push(seconds_text(listening.wait(plan, service, pace)))
     }

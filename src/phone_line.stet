@@ -12,7 +12,8 @@ import ./timetable { Period, Timetable }
 import ./week { Minute, MinuteOfDay }
 import ./wording
 
-pub data Settings { limit: ChoiceLimit, pace: Pace, greeting: Text }
+// `operator` is a position in the catalog's services.
+pub data Settings { limit: ChoiceLimit, pace: Pace, greeting: Text, operator: Size? = none }
 
 // There's a flow for each of the timetable's periods, and then come those that only dates need.
 // `dates` has each date on which some office's hours change, in order.
@@ -239,16 +240,20 @@ fn build_week(catalog: Catalog, settings: Settings) -> PhoneLine {
     follows_weekly_hours(result.timetable.slots, result.flows, catalog)
   }
 
-  // Apart from its pins, a catalog is only refused for a call that has nowhere to go.
+  // Apart from its pins and room for the operator, a catalog is only refused for a call that has
+  // nowhere to go.
   claim if fails {
     layout.design failed or any minute: Minute {
       flow.has_dead_end(catalog, timetable.period_at(catalog.offices, minute))
     }
   }
 
-  claim if has_no_pins(catalog.services) { layout.design never failed }
+  claim if has_no_pins(catalog.services)
+      and not layout.is_crowded_out(catalog.services, settings.limit, settings.operator) {
+    layout.design never failed
+  }
 
-  menus = layout.design(catalog.services, settings.limit, settings.pace)
+  menus = layout.design(catalog.services, settings.limit, settings.pace, settings.operator)
   times = timetable.of(catalog.offices)
   spoken_hours = catalog.offices.map(office => wording.opening_hours(office.hours))
   var flows = List<Flow>()

@@ -7,10 +7,15 @@ import ./output_folder { File }
 import ./phone_line { Settings }
 import ./plan { ChoiceLimit }
 
-pub fn written_files(csv: Str, limit: ChoiceLimit, calendar_rows: Str = "") -> List<File> {
+pub fn written_files(
+  csv: Str,
+  limit: ChoiceLimit,
+  calendar_rows: Str = "",
+  operator: Size? = none,
+) -> List<File> {
   catalog = catalog_csv.parse(csv)
   calendar = calendar_csv.parse("date,name,offices,hours\n{calendar_rows}", catalog)
-  settings = Settings { limit, pace: Pace { words_per_minute: 150 }, greeting: "Hello." }
+  settings = Settings { limit, pace: Pace { words_per_minute: 150 }, greeting: "Hello.", operator }
   output_folder.files(catalog, calendar, phone_line.build(catalog, calendar, settings))
 }
 
