@@ -2,7 +2,7 @@
 // label "label 3", the phone number 103, and a mailbox and a message of its own.
 import ./catalog { Service }
 import ./keypad { Key }
-import ./pin_model { Place, Wish, can_keep_pins }
+import ./pin_model { Place, Wish, can_keep_pins, can_keep_pins_beside_operator }
 
 type Small = Int where 0 <= it < 7
 type Hour = Int where 0 <= it < 24
@@ -59,9 +59,10 @@ pub fn Drawing.row_numbers(self) -> List<Int> { List.filled_by(@rows.size, row =
 
 pub fn Drawing.services(self) -> List<Int> { @row_numbers().filter(row => @is_service(row)) }
 
-// Gives each row the pin that it wishes for, if that can be kept beside the earlier ones.
-pub fn Drawing.pins(self, limit: Int) -> Map<Int, List<Key>> {
-  rows = @services()
+// Gives each row the pin that it wishes for, if that can be kept beside the earlier ones. The
+// operator's row gets none.
+pub fn Drawing.pins(self, limit: Int, operator: Int? = none) -> Map<Int, List<Key>> {
+  rows = @services().filter(row => row != operator)
   var pins = Map<Int, List<Key>>()
   var services = rows.map(row => {
     Service { label: "", topic: @rows[row].topic_name(), calls: 0, pin: none, office: 0 }
@@ -70,14 +71,19 @@ pub fn Drawing.pins(self, limit: Int) -> Map<Int, List<Key>> {
   for i, row in rows {
     pin = @rows[row].wish.pin(@topic_places[@rows[row].topic % 3]) else continue
     services[i].pin = pin
-    if can_keep_pins(services, limit) { pins[row] = pin } else { services[i].pin = none }
+    can_keep = match operator {
+      some(_) => can_keep_pins_beside_operator(services, limit)
+      none => can_keep_pins(services, limit)
+    }
+
+    if can_keep { pins[row] = pin } else { services[i].pin = none }
   }
 
   pins
 }
 
-pub fn Drawing.csv(self, limit: Int) -> Text {
-  pins = @pins(limit)
+pub fn Drawing.csv(self, limit: Int, operator: Int? = none) -> Text {
+  pins = @pins(limit, operator)
   var text = "id,topic,label,calls,phone,hours,fallback,pin\n"
   for i, row in @rows {
     topic = if @is_service(i) { row.topic_name() } else { "(fallback only)" }

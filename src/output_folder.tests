@@ -242,3 +242,46 @@ test "a calendar keeps the week's files, and adds just the flows that its dates 
 
   expect written.filter(file => file.name.starts_with("flows/")) == flows
 }
+
+// Two choices are refused for all but the smallest catalogs, which layout.tests tries.
+type RoomyLimit = Int where 3 <= it <= 9
+
+test "on every date, 0 does in every menu what it does on the main menu" (
+  drawn: Drawing,
+  rows: Rows,
+  limit: RoomyLimit,
+  chosen: u8,
+) {
+  year = Year.without_dead_ends(drawn, rows)
+  drawing = year.drawing
+  position = chosen % drawing.services().size
+  operator = drawing.services()[position]
+  written = written_files(drawing.csv(limit, operator), limit, year.csv_rows(), position)
+  pins = drawing.pins(limit, operator)
+  for day, date in dates {
+    open_by_minute = open_offices(year.everyone_today(day))
+    for stretch in stretches_on(written, date, day % 7) {
+      flow = json.parse(contents(written, stretch.flow))
+      calls = dial_every_key(flow, limit)
+      on_main_menu = calls.first_where(call => call.keys == "0") else panic("there's no 0")
+      expect on_main_menu.id == "s{operator}"
+
+      zeros = calls.filter(call => call.keys.ends_with("0"))
+      expect zeros.size == flow.at("menus").items().count()
+      expect zeros.all(call => Call { ..call, keys: "0", topic: none } == on_main_menu)
+      expect calls.size - zeros.size == drawing.services().size - 1
+      for row, pin in pins {
+        expect call_about(calls, row).keys == pin.map(key => key.symbol).join(" ")
+      }
+
+      for open in Set.of(open_by_minute[stretch.start..stretch.end]) {
+        for row in drawing.services() {
+          call = call_about(calls, row)
+          outcome = drawing.outcome(row, open)
+          expect call.then == expected_action(outcome)
+          expect call.offer.starts_with("{expected_words(row, outcome).0} label {row},")
+        }
+      }
+    }
+  }
+}

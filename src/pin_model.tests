@@ -44,6 +44,14 @@ pub fn can_keep_pins(services: [Service], limit: Int) -> Bool {
   left_over(needed_on_main_menu, on_main_menu.keys(), limit) == 0
 }
 
+// The same, if every page also offers an operator, which isn't one of `others`.
+pub fn can_keep_pins_beside_operator(others: [Service], limit: Int) -> Bool {
+  if others.any(service => service.pin is some(pin) and pin.has(:zero)) { return false }
+
+  // A page with just one other choice leads to just one place.
+  (limit > 2 or others.size <= 1) and can_keep_pins(others, limit - 1)
+}
+
 fn clash(a: Service, b: Service) -> Bool {
   match (pinned_steps(a), pinned_steps(b)) {
     ([a_topic, a_step], [b_topic, b_step]) if a.topic == b.topic =>
