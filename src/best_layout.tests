@@ -19,18 +19,18 @@ fn time_to_offer(label: Str) -> Int { (label.words().count() + 3) * word_time }
 
 fn has_bit(set: Int, position: Int) -> Bool { (set >> position) & 1 == 1 }
 
-// Returns none if the pins leave no room. They mustn't clash.
-pub fn best_score(services: [Service], limit: Int) -> Score? {
+// Returns none if the pins leave no room. They mustn't clash. The operator isn't among `services`.
+pub fn best_score(services: [Service], limit: Int, operator: Service? = none) -> Score? {
   var scores = List<Score>()
   for on_main_menu in 0..(1 << services.size) {
-    if score(services, on_main_menu, limit) is some(found) { scores.push(found) }
+    if score(services, on_main_menu, limit, operator) is some(found) { scores.push(found) }
   }
 
   scores.min()
 }
 
 // `on_main_menu` has a bit for each service. Returns none if that choice isn't allowed.
-fn score(services: [Service], on_main_menu: Int, limit: Int) -> Score? {
+fn score(services: [Service], on_main_menu: Int, limit: Int, operator: Service?) -> Score? {
   var main_menu = List<Offer>(), topic_menus = Map<Text, List<Offer>>()
   var topic_pins = Map<Text, Step>()
   for i, service in services {
@@ -46,38 +46,46 @@ fn score(services: [Service], on_main_menu: Int, limit: Int) -> Score? {
     }
   }
 
+  // The operator's callers all choose it on the main menu.
+  operator_in_topic = operator.map(service => Service { ..service, calls: 0 })
   var wait_in_topics = 0
   for topic, offers in topic_menus {
     pin = topic_pins.get(topic)
     if offers.size == 1 and pin is none { return none }
-    wait_in_topics += (try best_order(offers, limit)).1
+    wait_in_topics += (try best_order(offers, limit, operator_in_topic)).1
     main_menu.push(Offer { label: topic, calls: offers.sum(offer => offer.calls), pin })
   }
 
-  (hidden, wait) = try best_order(main_menu, limit)
+  (hidden, wait) = try best_order(main_menu, limit, operator)
   (hidden, wait + wait_in_topics)
 }
 
 // What a choice costs depends on which ones are read before it, and not on their order. So this
 // keeps the best score for each set of choices that could be read first.
-fn best_order(offers: [Offer], limit: Int) -> Score? {
+fn best_order(offers: [Offer], limit: Int, operator: Service?) -> Score? {
   pins = offers.filter_map(offer => offer.pin)
-  places = try places_for(pins, offers.size - pins.size, limit)
+  room = if operator is none { limit } else { limit - 1 }
+  places = try places_for(pins, offers.size - pins.size, room)
+  before_first_zero = places.last_where(place => place.size == 1)
+  zero_time = operator.map(service => time_to_offer(service.label)) else 0
+  zero_calls = operator?.calls else 0
   var best = List<Score?>.filled(1 << offers.size, none)
-  best[0] = (0, 0)
+  best[0] = (0, zero_calls * (zero_time + key_time))
   for earlier in 0..best.size - 1 {
     (hidden, wait) = best[earlier] else continue
     heard = List.filled_by(offers.size, i => i).filter(i => has_bit(earlier, i))
     place = places[heard.size]
-    page_turns = (place.size - 1) * (time_to_offer("more options") + key_time)
+    page_turns = (place.size - 1) * (zero_time + time_to_offer("more options") + key_time)
     start = heard.sum(i => time_to_offer(offers[i].label)) + page_turns
     for i, offer in offers {
       fits = if offer.pin is some(pin) { pin == place } else { not pins.has(place) }
       if has_bit(earlier, i) or not fits { continue }
 
+      end = start + time_to_offer(offer.label)
+      wait_for_zero = if place == before_first_zero { zero_calls * end } else { 0 }
       next = (
         hidden + heard.count(other => offer.topic == offers[other].label),
-        wait + offer.calls * (start + time_to_offer(offer.label) + key_time),
+        wait + offer.calls * (end + key_time) + wait_for_zero,
       )
       set = earlier + (1 << i)
       if best[set] is some(known) and known <= next { continue }

@@ -3,7 +3,9 @@ import ./best_layout { Score, best_score }
 import ./catalog { Calls, Refusal }
 import ./listening
 import ./outline
-import ./pin_model { Place, Wish, can_keep_pins, pinned_steps, steps }
+import ./pin_model {
+  Place, Wish, can_keep_pins, can_keep_pins_beside_operator, pinned_steps, steps,
+}
 
 const pace = Pace { words_per_minute: 150 }
 
@@ -248,6 +250,27 @@ test "pins that staff choose are kept, unless no menus could keep them" (
   }
 }
 
+test "pins are kept beside an operator, unless no menus could keep them" (
+  wishes: Wishes,
+  topic_places: [Place; 4],
+  limit: ChoiceLimit,
+) {
+  operator = service("an operator", "t0", 50)
+  var others = List<Service>()
+  for i, added in without_pins(wishes) {
+    others.push(Service { ..added, pin: wishes[i].wish.pin(topic_places[wishes[i].topic]) })
+    services = others + [operator]
+    if can_keep_pins_beside_operator(others, limit) {
+      plan = design(services, limit, pace, others.size)
+      for j, other in others { expect other.pin is none or other.pin == plan.keys[j] }
+      expect outline.warnings(plan, services).size == hidden_services(plan, services).size
+    } else {
+      expect design(services, limit, pace, others.size) fails Refusal(_)
+      _ = others.pop()
+    }
+  }
+}
+
 // Random pins seldom fill a long page, so this fills one at every limit, with key 0 among the pins.
 test "pins may fill a last page, but not go over it" {
   limit = ChoiceLimit.of(each(2..=9)) else panic("that's the type's range")
@@ -324,7 +347,8 @@ fn are_pins_to_blame(plan: Plan, services: [Service], hidden: Int, limit: Choice
 // The services that are on the main menu, but are read out after their own topic.
 fn hidden_services(plan: Plan, services: [Service]) -> List<Int> {
   List.filled_by(services.size, i => i).filter(i => {
-    digits_in(plan.keys[i]) == 1
+    i != plan.operator
+      and digits_in(plan.keys[i]) == 1
       and topic_step(plan, services, services[i].topic) is some(topic)
       and is_read_before(topic, plan.keys[i])
   })
@@ -341,8 +365,8 @@ fn topic_step(plan: Plan, services: [Service], topic: Str) -> List<Key>? {
 
 fn is_read_before(a: [Key], b: [Key]) -> Bool { a.map(key => Int(key)) < b.map(key => Int(key)) }
 
-fn score_of(services: [Service], limit: ChoiceLimit) -> Score {
-  plan = design(services, limit, pace)
+fn score_of(services: [Service], limit: ChoiceLimit, operator: Size? = none) -> Score {
+  plan = design(services, limit, pace, operator)
   waits = List.filled_by(services.size, i => services[i].calls * listening.wait(plan, i, pace))
   (hidden_services(plan, services).size, waits.sum())
 }
@@ -389,6 +413,23 @@ test "the wait stays close to that of the best layout" {
   expect excesses.count(excess => excess > 0.0) <= misses
   expect excesses.sum() / F64(excesses.size) <= average
   expect excesses.all(excess => excess <= worst)
+}
+
+test "with an operator, the wait stays close to that of the best layout" {
+  set_time_limit(120s)
+  var rng = random.new(1), excesses = List<F64>()
+  for _ in 0..200 {
+    services = sample_catalog(edit rng)
+    limit = ChoiceLimit.of(3 + rng.below(4)) else panic("that's in range")
+    (_, least_wait) = best_score(services[1..], limit, services[0]) else panic("there are no pins")
+    (hidden, wait) = score_of(services, limit, operator: 0)
+    expect hidden == 0 and wait >= least_wait
+    excesses.push(100.0 * F64(wait - least_wait) / F64(least_wait))
+  }
+
+  expect excesses.count(excess => excess > 0.0) <= 24
+  expect excesses.sum() / F64(excesses.size) <= 0.4
+  expect excesses.all(excess => excess <= 11.0)
 }
 
 type FewWishes = List<Wishful> where 1 <= it.size <= 7
