@@ -19,6 +19,7 @@ pub fn design(services: [Service], limit: ChoiceLimit, pace: Pace, operator: Siz
       and plan.is_short(result.menus, limit)
   }
 
+  claim if succeeds { plan.offers_operator(result.menus, operator) }
   claim if catalog.has_no_pins(services) { fails == is_crowded_out(services, limit, operator) }
 
   if operator is not none and limit == 2 and services.size > 2 {

@@ -22,8 +22,10 @@ pub Cost is Ordered
 // An item, by its position among those that were given, and where it went.
 pub data Seat { item: Size, spot: Spot }
 
-// `page_size` is how many choices a page has for its items and its pound key.
-pub data Pager { page_size: Int, time_to_turn_page: Int, operator_calls: Int = 0 }
+// How many choices a page has for its items and its pound key.
+pub type PageSize = Int where 1 <= it <= 9
+
+pub data Pager { page_size: PageSize, time_to_turn_page: Int, operator_calls: Int = 0 }
 
 // Makes the main menu's pager. The operator isn't an item. It takes one choice from every page, and
 // is read out after the page's items and before its pound key.

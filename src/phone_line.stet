@@ -115,6 +115,11 @@ pub fn build(catalog: Catalog, calendar: Calendar, settings: Settings) -> PhoneL
     }
   }
 
+  // Every 0 in a flow leads to one ending, the operator's, so they all do the same.
+  claim if succeeds {
+    every flow in result.flows { plan.offers_operator(flow.keypad_menus(), settings.operator) }
+  }
+
   // The keys, the week's schedule and the week's flows are those that there'd be with no calendar.
   claim if succeeds {
     weekly = build_week(catalog, settings)
@@ -209,6 +214,7 @@ fn build_week(catalog: Catalog, settings: Settings) -> PhoneLine {
     }
   }
 
+  claim if succeeds { plan.offers_operator(result.plan.menus, settings.operator) }
   claim if succeeds {
     timetable.fills_week_until(result.timetable.slots, week.minutes_per_week)
   }

@@ -51,6 +51,15 @@ pub spec fn is_short(menus: [Menu], limit: ChoiceLimit) -> Bool {
   every menu in menus { 1 <= menu.size <= limit }
 }
 
+// Whether 0 leads to the operator from every menu, and no other key does.
+pub spec fn offers_operator(menus: [Menu], operator: Size?) -> Bool {
+  service = operator else return true
+  every menu in menus {
+    (any choice in menu { choice.key == :zero })
+      and every choice in menu { (choice.key == :zero) == (choice.next == :service(service)) }
+  }
+}
+
 // Returns none if the menus break a rule.
 pub fn checked(
   take menus: List<Menu>,
@@ -63,6 +72,7 @@ pub fn checked(
     reaches_every_service(plan.menus, plan.keys, services)
       and keeps_pins(plan.menus, services)
       and is_short(plan.menus, limit)
+      and offers_operator(plan.menus, operator)
   }
 
   if keys.size != services.size { return none }
