@@ -1,6 +1,6 @@
 #!/bin/sh
 # Runs the built program on 1,000 services with large volumes and many different hours. One topic is
-# the slowest case for the search, and two choices make the deepest menus.
+# the slowest case for the search, and two choices make the deepest menus, or three with an operator.
 set -eu
 
 for topics in 1 30 1000; do
@@ -18,4 +18,8 @@ for topics in 1 30 1000; do
     "$PROGRAM" large.csv --max-choices "$choices" --out line > report
     grep -q '^1,000 services in ' report
   done
+
+  "$PROGRAM" large.csv --max-choices 3 --operator s5 --out line > report
+  grep -q '^1,000 services in 998 menus' report
+  test "$(grep -cE '0 +service 5( |$)' report)" -eq 998
 done
