@@ -11,6 +11,7 @@ common ones where they're heard soonest, and writes separate menus for closed ho
 | Option | |
 |-|-|
 | `--calendar FILE` | Holidays and other dates with special hours. |
+| `--operator ID` | A service to offer on key 0 of every menu. |
 | `--out FOLDER` | The folder to write. It has to be new, empty or an earlier run's. |
 | `--at "2027-07-05 10:00"` | Prints how each service's call ends at that minute, in place of the menus. |
 | `--max-choices N` | The most choices in one menu, from 2 to 9. The default is 5. |
@@ -49,6 +50,20 @@ The catalog is a CSV file in UTF-8, with these eight columns in any order. Other
 A menu that's too long ends with "For more options, press pound", so keys can look like `# 2 1`.
 **Keys that aren't pinned can move whenever the catalog changes.** To keep the ones that you've
 published, copy them into `pin`.
+
+## The operator
+With `--operator ID`, every menu and every page of one offers that service on 0, as in "For an operator,
+press zero." It has no other key, so it leaves its topic's menu. An id that isn't in the catalog, or is a
+fallback-only row's, is a wrong option.
+
+The report gives its calls and wait at `0`, and just the keys and the label at each other 0. `--at` and
+the chart list it once, and the chart says that 0 works in every menu.
+
+**The 0 counts toward `--max-choices`,** so turning this on can add pages and move keys that aren't
+pinned. Raise `--max-choices` by one to give each page its room back. The run exits with 1 if:
+- another service's pin has a 0 in it, or pins fill a page and leave no room for the 0
+- the operator has a pin that would no longer reach it. Leave its pin blank, or make it `0`
+- `--max-choices` is 2, and there's more than one other service
 
 ## The calendar
 The calendar is read as the catalog is, and has these four columns.
@@ -95,7 +110,8 @@ main menu and reorders choices while that cuts the average wait. It may miss the
 
 ## How sure it is
 **Checked on every run,** before anything is written: every service is reachable, no menu has too many
-choices, and every pin leads to its service. It's proved that no flow is built without that check.
+choices, and every pin leads to its service. With `--operator`, every menu has a 0 that leads to the
+operator, and no other key does. It's proved that no flow is built without that check.
 If the check failed, the program would stop with a panic. That it always passes is only tested.
 
 **Proved,** of the flows and the schedule before they're written as JSON:
@@ -110,8 +126,9 @@ If the check failed, the program would stop with a panic. That it always passes 
 - A service whose office is open is always transferred to that office.
 - A closed office's caller gets the first open office, mailbox or message in its chain of fallbacks,
   however long that is. A message is played in its own words, as the last thing before hanging up.
-- Once its rows have been read, a catalog is refused only because of its pins, or because some call,
-  at some minute, has nowhere to go. That a refusal of pins is fair is only tested.
+- Once its rows have been read, a catalog is refused only because of its pins, because two choices
+  leave no room beside the operator, or because some call, at some minute, has nowhere to go. That a
+  refusal of pins is fair is only tested.
 - Once its rows have been read, a calendar is refused only because some call has nowhere to go.
 
 **Proved,** of the whole command: its only change to any file is to replace a folder, after the line
@@ -135,17 +152,20 @@ rows, and look a moment up in the schedule.
   another. The chart's calendar rows are tried on one example.
 - *That `--at` says what the files would do.* It's compared with the written files at the first and last
   minute of each entry, on those calendars.
-- *That hours are read as they were meant, or refused.* Generated days have am or pm left off any of
+- *That 0 sounds and ends the same in every menu of the written flows,* on those calendars. Finding the
+  operator by its id, its own pin, and how the report, `--at` and the chart show it are tried on examples.
+ they were meant, or refused.* Generated days have am or pm left off any of
   their times, or two sets of hours. Two slips still pass, as NOTES.md says: `01:00-05:00` for the
   afternoon, and a day's own hours that were meant to replace ones that they don't overlap.
 - *That no two choices in a menu have the same words,* with names that are drawn to clash.
 - *That pins are refused only when no menus could keep them.* Freely chosen pins, for up to 16
-  services, are compared with a count of the room in each menu.
+  services with or without an unpinned operator, are compared with a count of the room in each menu.
 - *That a service is read before its own topic,* or else is named in a warning. This is compared with
   a search of every layout, for up to 8 services. NOTES.md has the case in which it can fall short.
 - *The waits, and the quality of the order.* On 200 catalogs of 5 to 8 services, the order is the very
   best in 158. Its wait is under 0.8% longer on average, and under 16% at worst. On 200 more with two
-  pins each, that's 188, 0.6% and 22%. Larger catalogs aren't compared.
+  pins each, that's 188, 0.6% and 22%, and on 200 with an operator it's 176, 0.4% and 11%. Larger
+  catalogs aren't compared.
 - *That a crash or a failing disk leaves the folder all old or all new.* Each test run tries about
   three quarters of the single faults. If the disk fails just after the swap, the run may fail with
   the new files in place.
