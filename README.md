@@ -120,9 +120,9 @@ If the check failed, the program would stop with a panic. That it always passes 
 - A calendar leaves the keys, the weekly schedule and the weekly flows as they'd be without it, and
   overrides no date that it doesn't list.
 - Who is open on a date is as "The calendar" says. So only an office's own row can open it outside its
-  weekly hours, or close it if it's always open. The next three points go by each date's hours.
-- A flow only transfers to the number of an office that's open at every minute when that flow answers.
-  If two rows share a number, it's enough that one of them is open.
+  weekly hours, or close it if it's always open.
+- A call is only transferred to the number of an office that's open at that minute of that date. If two
+  rows share a number, it's enough that one of them is open.
 - A service whose office is open is always transferred to that office.
 - A closed office's caller gets the first open office, mailbox or message in its chain of fallbacks,
   however long that is. A message is played in its own words, as the last thing before hanging up.
@@ -135,10 +135,15 @@ If the check failed, the program would stop with a panic. That it always passes 
 has been built and a search for other people's files in that folder has found none. Once the save has
 reported success, the run doesn't fail. The search and the save themselves are only tested.
 
-The proofs begin with the catalog and the calendar as they were read, and don't rule out a panic. They
-take five small functions on trust, which are only tested. Those follow keys through the menus, put an
-office's shifts together to say whether it's open, find a date's place in the week, pick out a date's
-rows, and look a moment up in the schedule.
+**Where the proofs stop.** They begin with the catalog, the calendar and the options as they were read,
+so hours that are misread can still send a call to a closed office. They don't rule out a panic. And they
+take six small steps on trust, which are only tested:
+- following keys through the menus
+- putting an office's shifts together, to say whether it's open
+- finding a date's place in the week
+- picking out the calendar's rows for a date
+- listing the offices that are open at one minute of a date with special hours
+- looking a moment up in the schedule
 
 **Only tested:**
 - *Reading the catalog, and writing the files.* Tests dial every key in the written flows of generated
@@ -154,9 +159,9 @@ rows, and look a moment up in the schedule.
   minute of each entry, on those calendars.
 - *That 0 sounds and ends the same in every menu of the written flows,* on those calendars. Finding the
   operator by its id, its own pin, and how the report, `--at` and the chart show it are tried on examples.
- they were meant, or refused.* Generated days have am or pm left off any of
-  their times, or two sets of hours. Two slips still pass, as NOTES.md says: `01:00-05:00` for the
-  afternoon, and a day's own hours that were meant to replace ones that they don't overlap.
+- *That hours are read as they were meant, or refused.* Generated days have am or pm left off any of
+  their times, or two sets of hours. Some slips still pass, such as `01:00-05:00` for the afternoon, and
+  a day's own hours that were meant to replace ones that they don't overlap. REVIEWS.md has others.
 - *That no two choices in a menu have the same words,* with names that are drawn to clash.
 - *That pins are refused only when no menus could keep them.* Freely chosen pins, for up to 16
   services with or without an unpinned operator, are compared with a count of the room in each menu.
