@@ -65,3 +65,65 @@ README.md named five functions that the proofs take on trust, and there's a sixt
 `date_schedule.period_at`. In a scratch copy it was made to count every office whose hours change as open.
 All the claims were still proved, and that copy transferred calls to closed offices on Independence Day.
 The tests do catch it. README.md now lists it.
+
+## 2027-01-07, second review, at 16a8cb6
+The code hasn't changed since the review above, so its two bugs are still open. The two here are smaller.
+
+### Bugs, worst first
+
+**1. A file that's put in the output folder while a run is saving is deleted, with no warning.** The
+second line stands for someone who copies a recording in at that moment.
+
+    phone-menus examples/city.csv --out line
+    (until [ -e .partial-tree-of-line ]; do :; done; echo mine > line/greeting.wav) &
+    phone-menus examples/city.csv --calendar examples/holidays.csv --out line
+
+- *Right:* `greeting.wav` survives. NOTES.md's rule 7 says that no run removes a file of mine. If it's
+  there before the run starts, the run is refused.
+- *Seen:* exit 0, and the file is gone, in five tries out of five. It takes bad luck: the gap was 5 ms for
+  this calendar, 80 ms for one of 1,000 dates, and half a second for a run that wrote 5,724 flows.
+
+**2. Hours that only lengthen a day's usual ones are refused, if they also name a day that has none.**
+
+    id,topic,label,calls,phone,hours,fallback,pin
+    permits,building,permits,100,555-0101,"Mon-Fri 8am-5pm; Wed,Sat 8am-7pm",voicemail 7101,
+
+- *Right:* it's accepted. NOTES.md allows an overlap if "the day's own hours only lengthen the usual ones,
+  as `Wed 8am-7pm` would, or last all day". `Mon-Fri 8am-5pm; Wed 8am-7pm; Sat 8am-7pm` is accepted.
+- *Seen:* `line 2: hours: Wed has two sets of hours that overlap: give it just one`, and exit 1.
+  `Mon-Fri 8am-5pm; Fri-Sun 00:00-24:00` is refused in the same way.
+
+### For the owner to decide
+Each was tried, and gave no warning unless it says so.
+- **A second `--calendar` replaces the first.** With `--calendar examples/holidays.csv --calendar snow.csv`,
+  the schedule has only the snow day, and Independence Day's callers are transferred to closed offices.
+  Many commands let the last option win, but no page here says so. A second `--operator` wins too.
+- **Two ditto marks swallow a row.** A `"` by itself, in the same column of two rows, is valid CSV for one
+  long cell. In a catalog's extra `notes` column, the second row's service vanishes. As the `name` of
+  2027-11-26 and 2027-11-27 in a calendar, the 27th isn't closed, and on the 26th callers hear "It's closed
+  today for ,all,closed 2027-11-27,." It takes a file that's typed by hand.
+- **The wrong am or pm rings an empty office.** `Mon-Fri 9am-12am`, meant for noon, transfers at 22:00.
+  `12am-5pm`, `8am-5am`, `8pm-5pm` and `08:00-12:00 13:00-05:00` all transfer at 03:00.
+- **`daily 00:00-23:59` doesn't count as never closing,** so a calendar's `all,closed` sends a police line
+  with those hours to its voicemail for the whole day.
+- **The chart doesn't give the topic of a service on the main menu.** In the sample city, `topic parks,closed`
+  also closes "a fallen or damaged tree" and "classes and camps", which the chart doesn't show under parks.
+- **Pinning every published key can leave no room to grow.** With the sample city's keys all copied into
+  `pin`, a service in a new topic is refused, with a message, until `--max-choices` is raised.
+- **A closed operator is worded oddly:** the sample city says "To leave a message about an operator, press
+  zero" at night.
+
+### Tried, with nothing else found
+- The order of larger menus, which the tests don't compare: 400 catalogs of 9 to 60 services, some with an
+  operator. A separate search, starting from the program's layout, did better by 0.1% on average and 8% at most.
+- A year's changes to 3,000 catalogs: some or all printed keys pinned, new volumes, and services added and
+  removed. Every pin was kept, the chart's keys, numbers and index matched `--at`, and just the services
+  that follow their topic were warned of. Only added services led to a refusal. Among 20,000 such catalogs,
+  no warning turned up that another layout would have avoided, apart from the case that NOTES.md names.
+- Up to 1,000 services in many small topics, with tied or zero volumes (under a second each).
+- A run killed by four signals while saving, or stopped by a file size limit: the old files stay, and the
+  next run tidies up. A folder that's read-only or in a setgid folder, `--out` ending in `/`, `/.` or `/..`,
+  the report redirected into that folder, and a closed standard output.
+- A catalog from a pipe, `pin` as the first column with `#` in it, bare CR line ends, Latin-1, an unclosed
+  quote, options past their limits, and about 30 more ways to write hours.
+- Still not tried: the chart in a browser, since none is installed.
