@@ -530,3 +530,35 @@ test "an --operator that clashes with a pin or with --max-choices exits with 1" 
     expect read_file("line/schedule.json") is none
   })
 }
+
+fn permits_open(hours: Str) -> Text {
+  """
+    id,topic,label,calls,phone,hours,fallback,pin
+    permits,building,permits,100,555-0101,"{hours}",voicemail 7101,
+    """
+}
+
+test "an option that's given twice exits with 2, and nothing else is printed or written"
+    with scenarios {
+  (option, first, other) = each(
+    ("--calendar", "holidays.csv", "snow.csv"),
+    ("--operator", "permits", "PERMITS"),
+    ("--out", "line", "other"),
+    ("--at", "'2027-07-05 10:00'", "'2027-01-11 10:00'"),
+    ("--max-choices", "5", "6"),
+    ("--words-per-minute", "150", "120"),
+    ("--greeting", "Hello.", "Welcome."),
+  )
+  again = "{option}{each(" ", "=")}{each(first, other)}"
+  out = if option == "--out" { "" } else { "--out line" }
+  with_catalog(permits_open("Mon-Fri 8am-5pm"), () => {
+    write_file("holidays.csv", "date,name,offices,hours\n2027-07-05,Independence Day,all,closed\n")
+    write_file("snow.csv", "date,name,offices,hours\n2027-01-11,snow,all,closed\n")
+    expect run_command("catalog.csv {option} {first} {out} {again}") == CommandResult {
+      exit_code: 2,
+      stderr: "phone-menus: {option} was given twice (see --help)\n",
+    }
+
+    expect read_file("line/schedule.json") is none and read_file("other/schedule.json") is none
+  })
+}
