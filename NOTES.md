@@ -21,6 +21,7 @@
 8. A calendar changes no call on a date that it doesn't list.
 9. `--at` tells me what the written files would do at that minute.
 10. With `--operator`, whichever menu I'm in, pressing 0 does just what it does on the main menu.
+11. No option that I give is silently replaced by another.
 
 ## Other rules
 - Menus have two levels, the main menu and the topics, so a pin has at most two digits.

@@ -19,7 +19,8 @@ common ones where they're heard soonest, and writes separate menus for closed ho
 | `--greeting TEXT` | The first words of every call. The default sends emergencies to 911. |
 
 It exits with 1 if no menus can be built from the catalog and the calendar, and with 2 for a wrong
-option or a file that can't be read or written.
+option or a file that can't be read or written. An option that's given twice is a wrong one, even with
+the same value, so keep all your dates in one calendar.
 
 `--at` prints `KEYS | LABEL | ENDING` for each service, in the catalog's order. The ending is
 `transfer NUMBER`, `voicemail NUMBER` or `message TEXT`. It doesn't affect the files.

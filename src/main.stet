@@ -98,7 +98,7 @@ fn report_error(exit_code: u8, message: Str) -> u8 {
 }
 
 fn main() -> u8 {
-  options = cli.read<Options>("phone-menus") catch e { return cli.report(e) }
+  options = cli.read<Options>("phone-menus", reject_repeats: true) catch e { return cli.report(e) }
   run(options) catch failure {
     match failure {
       Refusal(refusal) => {
