@@ -562,3 +562,39 @@ test "an option that's given twice exits with 2, and nothing else is printed or 
     expect read_file("line/schedule.json") is none and read_file("other/schedule.json") is none
   })
 }
+
+test "an early closing that would be ignored exits with 1" with scenarios {
+  hours = each(
+    "Mon-Fri 8am-12pm 1pm-5pm; Fri 8am-1pm",
+    "Mon-Fri 8am-12pm; Mon-Fri 1pm-5pm; Fri 8am-1pm",
+    "Mon-Fri 8am-12pm; Mon-Fri 1pm-5pm; Fri 8am-12pm",
+    "Fri 8am-12pm; Mon-Sat 8am-12pm; Mon-Fri 1pm-5pm",
+  )
+  with_catalog(permits_open(hours), () => {
+    expect run_command("catalog.csv --at '2027-01-08 15:00'") == CommandResult {
+      exit_code: 1,
+      stderr: "phone-menus: line 2: hours: Fri has two sets of hours that overlap: give it just one\n",
+    }
+  })
+}
+
+test "a day's own hours can lengthen its usual ones, or add to them" with scenarios {
+  catalog = """
+    id,topic,label,calls,phone,hours,fallback,pin
+    permits,building,permits,100,555-0101,Mon-Fri 8am-12pm; Mon-Fri 1pm-5pm; Fri 8am-7pm,voicemail 7101,1
+    bill,water,your water bill,100,555-0102,Mon-Fri 8am-12pm; Mon-Fri 1pm-5pm; Fri 6pm-8pm,voicemail 7102,2
+    holes,streets,potholes,100,555-0103,Mon-Sat 8am-12pm; Mon-Fri 1pm-5pm,voicemail 7103,3
+    noise,nuisances,noise,100,555-0104,daily 6pm-11:59pm,voicemail 7104,4
+    """
+  with_catalog(catalog, () => {
+    expect run_command("catalog.csv --at '2027-01-08 18:30'") == CommandResult {
+      stdout: """
+        1 | permits | transfer 555-0101
+        2 | your water bill | transfer 555-0102
+        3 | potholes | voicemail 7103
+        4 | noise | transfer 555-0104
+
+        """,
+    }
+  })
+}
