@@ -157,6 +157,86 @@ test "a day's own hours are read as a person would read them, or refused" (
   }
 }
 
+// Times are three hours apart, so that they often tie. A shift may run past midnight.
+type Step = Int where 0 <= it < 8
+type Steps = Int where 1 <= it < 8
+
+// Each has Friday. Some lie within others, and some each have a day that the other lacks.
+const day_lists = ["Fri", "Thu,Fri", "Fri,Sat", "Wed,Thu,Fri", "Fri,Thu,Wed", "Wed,Thu,Fri,Sat"]
+type DayList = Int where 0 <= it < 6
+
+data Part { days: DayList, start: Step, length: Steps }
+
+fn Part.span(self) -> Span { Span { start: @start * 180, length: @length * 180 } }
+
+fn Part.text(self) -> Text { "{day_lists[@days]} {@span().text()}" }
+
+fn Part.named_days(self) -> Set<Text> { Set.of(day_lists[@days].split(',').map(day => "{day}")) }
+
+fn steps_in(parts: [Part]) -> Set<Int> {
+  Set.of(parts.flat_map(part => List.filled_by(part.length, i => part.start + i)))
+}
+
+fn overlaps_and_leaves_out(own: [Part], usual: [Part]) -> Bool {
+  steps_in(own).has_any(steps_in(usual)) and not steps_in(own).has_all(steps_in(usual))
+}
+
+fn is_accepted(parts: [Part]) -> Bool {
+  _ = parse(parts.map(part => part.text()).join("; ")) catch BadHours(_) { return false }
+  true
+}
+
+// Staff write the usual hours a part at a time, and take back any that's refused.
+fn usual_hours(drawn: [Part]) -> List<Part> {
+  var usual = List<Part>()
+  for part in drawn {
+    if part.named_days().size > 1 and is_accepted(usual + [part]) { usual.push(part) }
+  }
+
+  usual
+}
+
+fn every_shift_on(days: DayList) -> List<Part> {
+  List.filled_by(56, i => Part { days, start: i / 7, length: i % 7 + 1 })
+}
+
+test "Friday's own hours are refused just when they overlap its usual ones and leave some out" (
+  drawn: [Part; 5],
+  position: u8,
+  cut: Steps,
+) {
+  usual = usual_hours(drawn)
+  for own in every_shift_on(0) {
+    var parts = copy usual
+    if cut < own.length and own.start + cut < 8 {
+      parts.push(Part { ..own, start: own.start + cut, length: own.length - cut })
+      parts.insert(position % (parts.size + 1), Part { ..own, length: cut })
+    } else {
+      parts.insert(position % (parts.size + 1), own)
+    }
+
+    expect is_accepted(parts) != overlaps_and_leaves_out([own], usual)
+  }
+}
+
+test "hours that are refused stay refused when a part is split, in any order" (
+  first: Part,
+  start: Step,
+  length: Steps,
+  other_days: DayList,
+) {
+  second = Part { days: first.days, start, length }
+  if first.span().shares_time_with(second.span()) { return }
+
+  for other in every_shift_on(other_days) {
+    _ = parse("{first.text()} {second.span().text()}; {other.text()}") catch BadHours(_) {
+      expect not is_accepted([first, second, other])
+      expect not is_accepted([first, other, second])
+      expect not is_accepted([other, first, second])
+    }
+  }
+}
+
 test "two shifts on one day are refused just when they overlap" (first: Span, second: Span) {
   text = "Mon {first.text()} {second.text()}"
   if first.shares_time_with(second) {
