@@ -22,6 +22,8 @@
 9. `--at` tells me what the written files would do at that minute.
 10. With `--operator`, whichever menu I'm in, pressing 0 does just what it does on the main menu.
 11. No option that I give is silently replaced by another.
+12. A day's own hours that overlap its usual ones and leave some of them out are refused, however the
+    usual ones are split.
 
 ## Other rules
 - Menus have two levels, the main menu and the topics, so a pin has at most two digits.
@@ -42,8 +44,11 @@
   and `08:00-12:00 01:00-05:00`. So a shift of over 12 hours has to be plainly on one clock, as
   `7am-10pm` and `07:00-22:00` are.
 - A day that's named twice has both sets of hours, as in `Mon-Fri 8am-5pm; Wed 6pm-8pm`. If they overlap,
-  they're refused, unless the day's own hours only lengthen the usual ones, as `Wed 8am-7pm` would, or
+  they're refused, unless the day's own hours cover all the usual ones, as `Wed 8am-7pm` would, or
   last all day. So write `Mon-Thu 8am-5pm; Fri 8am-12pm` for an office that closes early on Fridays.
+- Parts that name just the same days count together, as those days' own hours. A day's usual hours are
+  those of all its other parts that name some further day. A part also can't overlap the others for its
+  own days and leave some of them out, as in `Sat 8am-12pm; Sat 1pm-5pm; Sat 8am-12pm`.
 - Hours that don't overlap add up, so `Mon-Fri 8am-12pm; Wed 1pm-5pm` is open on Wednesday morning.
   `01:00-05:00` by itself is the small hours.
 - A phone number is any digits, spaces and `+-.()`, and is passed on as written, whatever its length.

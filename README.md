@@ -44,7 +44,7 @@ The catalog is a CSV file in UTF-8, with these eight columns in any order. Other
 | `label` | The words in "For …, press one." A topic is spoken in the same way. |
 | `calls` | Its call volume over any span of time, the same for every row. |
 | `phone` | The number to transfer to. |
-| `hours` | `always`, `closed`, or days and times: `Mon-Fri 8am-12pm 1pm-5:30pm; Sat,Sun 09:00-13:00`. `daily 10pm-6am` runs overnight. A day that's named twice has both sets of hours. |
+| `hours` | `always`, `closed`, or days and times: `Mon-Fri 8am-12pm 1pm-5:30pm; Sat,Sun 09:00-13:00`. `daily 10pm-6am` runs overnight. A day that's named twice has both sets of hours, and is refused if its own overlap its usual ones and leave some out. |
 | `fallback` | `message TEXT`, `voicemail NUMBER` or `transfer ID`. If that office is closed too, its own fallback is used. It can be blank if the office is always open. |
 | `pin` | Blank, or the keys that it has to keep: `0` is on the main menu, and `2 1` is key 1 in a topic at key 2. |
 
@@ -161,8 +161,9 @@ take six small steps on trust, which are only tested:
 - *That 0 sounds and ends the same in every menu of the written flows,* on those calendars. Finding the
   operator by its id, its own pin, and how the report, `--at` and the chart show it are tried on examples.
 - *That hours are read as they were meant, or refused.* Generated days have am or pm left off any of
-  their times, or two sets of hours. Some slips still pass, such as `01:00-05:00` for the afternoon, and
-  a day's own hours that were meant to replace ones that they don't overlap. REVIEWS.md has others.
+  their times, or their own hours beside up to five parts of usual ones. Some slips still pass, such as
+  `01:00-05:00` for the afternoon, and a day's own hours that were meant to replace ones that they don't
+  overlap. REVIEWS.md has others.
 - *That no two choices in a menu have the same words,* with names that are drawn to clash.
 - *That pins are refused only when no menus could keep them.* Freely chosen pins, for up to 16
   services with or without an unpinned operator, are compared with a count of the room in each menu.
