@@ -598,3 +598,18 @@ test "a day's own hours can lengthen its usual ones, or add to them" with scenar
     }
   })
 }
+
+test "a day that ends at 23:59 is a bad row, in a catalog or a calendar" with scenarios {
+  (hours, holiday, problem) = each(
+    ("daily 00:00-23:59", "all,closed", "line 2: hours: \"00:00-23:59\""),
+    ("Mon-Fri 8am-5pm", "office permits,12am-11:59pm", "calendar line 2: hours: \"12am-11:59pm\""),
+  )
+  with_catalog(permits_open(hours), () => {
+    write_file("holidays.csv", "date,name,offices,hours\n2027-07-05,Independence Day,{holiday}\n")
+    result = run_command("catalog.csv --calendar holidays.csv --at '2027-07-05 10:00'")
+    expect result == CommandResult {
+      exit_code: 1,
+      stderr: "phone-menus: {problem} is unclear: for a whole day, write 00:00-24:00\n",
+    }
+  })
+}
