@@ -63,6 +63,23 @@ test "a shift covers just the minutes from its start" (day: Day, start: Start, l
   expect not hours.is_open((first + length) % 10_080)
 }
 
+fn ways_to_write(time: Int) -> List<Text> {
+  [twelve_hour(time), twelve_hour(time).replace(":00", "").upper_ascii(), week.clock_text(time)]
+}
+
+test "a range near midnight is read as written on either clock, unless it's midnight to 23:59" {
+  opens = each(0, 1, 59, 1080, 1437)
+  closes = each(1438, 1439, 1440)
+  range = "{each(ways_to_write(opens))}-{each(ways_to_write(closes))}"
+  if (opens, closes) == (0, 1439) {
+    expect parse("Sat 9am-5pm; Sun {range}") fails BadHours(e) and e.reason.ends_with("00:00-24:00")
+    expect parse_times(range) fails BadHours(e) and e.reason.ends_with("00:00-24:00")
+  } else {
+    expect parse("Sat 9am-5pm; Sun {range}").clauses[1].shifts == [Shift { opens, closes }]
+    expect parse_times(range) == [Shift { opens, closes }]
+  }
+}
+
 test "hours that could be misread are refused" {
   times = each("9-5", "9:00-5:00", "09:00-05:00", "9am-05:00", "1:00-5:00", "00:00-00:00")
   expect parse("Mon {times}") fails BadHours { .. }
