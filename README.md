@@ -48,6 +48,10 @@ The catalog is a CSV file in UTF-8, with these eight columns in any order. Other
 | `fallback` | `message TEXT`, `voicemail NUMBER` or `transfer ID`. If that office is closed too, its own fallback is used. It can be blank if the office is always open. |
 | `pin` | Blank, or the keys that it has to keep: `0` is on the main menu, and `2 1` is key 1 in a topic at key 2. |
 
+**Write a whole day as `00:00-24:00`.** An office is closed at its closing minute, so a range from
+midnight to 23:59, on either clock, is a bad row in a catalog or a calendar. Any other range is read as
+written, so `6pm-11:59pm` is closed for the day's last minute.
+
 A menu that's too long ends with "For more options, press pound", so keys can look like `# 2 1`.
 **Keys that aren't pinned can move whenever the catalog changes.** To keep the ones that you've
 published, copy them into `pin`.

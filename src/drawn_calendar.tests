@@ -75,7 +75,14 @@ fn Row.hours_text(self) -> Text {
   if @stretches().is_empty() { return "closed" }
   if @stretches() == [(0, 1440)] { return "00:00-24:00" }
 
-  @stretches().map(((from, until)) => "{am_or_pm(from)}-{am_or_pm(until)}").join(" ")
+  @stretches().map(((from, until)) => range_text(from, until)).join(" ")
+}
+
+// Midnight to 23:59 is refused as one range, so it's written as two.
+fn range_text(from: Int, until: Int) -> Text {
+  if (from, until) == (0, 1439) { return "12am-12pm 12pm-11:59pm" }
+
+  "{am_or_pm(from)}-{am_or_pm(until)}"
 }
 
 fn am_or_pm(time: Int) -> Text {

@@ -165,6 +165,9 @@ fn Shift.could_lack_pm_after(self, earlier: Shift) -> Bool {
 fn Shift.text(self) -> Text {
   if @opens == @closes { return "00:00-24:00" }
 
+  // Midnight to 23:59 is refused as one range.
+  if (@opens.minutes(), @closes.minutes()) == (0, 1439) { return "12am-12pm 12pm-11:59pm" }
+
   // On the 24-hour clock, a shift from one morning to the next is refused as unclear.
   is_unclear = @closes.minutes() < @opens.minutes() and @opens.hour < 13
   if @is_am_or_pm or is_unclear { return "{@opens.am_or_pm()}-{@closes.am_or_pm()}" }

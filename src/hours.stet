@@ -230,7 +230,9 @@ fn parse_shift(word: Str, previous: Shift?) -> Shift {
   opens = parse_time(from) else fail not_a_shift(word)
   closes = parse_time(until) else fail not_a_shift(word)
   if opens == minutes_per_day { fail not_a_shift(word) }
-  if opens == closes {
+
+  // 00:00-23:59 probably means a whole day, but a holiday shuts an office that ever closes.
+  if opens == closes or (opens == 0 and closes == minutes_per_day - 1) {
     fail BadHours { reason: "\"{word}\" is unclear: for a whole day, write 00:00-24:00" }
   }
 

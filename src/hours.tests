@@ -29,7 +29,7 @@ test "an office never closes if it's open at every minute, however that's writte
     "closed",
     "daily 8am-8pm 8pm-8am",
     "daily 8am-8pm 8pm-7:59am",
-    "Mon-Sat 00:00-24:00; Sun 00:00-23:59",
+    "Mon-Sat 00:00-24:00; Sun 00:00-13:00 13:00-23:59",
     "Mon 00:01-24:00; Tue-Sun 00:00-24:00",
   )
   expect parse(text).never_closes() == (open_minutes(text) == 10_080)
@@ -55,8 +55,15 @@ fn twelve_hour(time: Int) -> Text {
   "{(time / 60 + 11) % 12 + 1}:{(time % 60).zero_pad(2)}{half}"
 }
 
+// Midnight to 23:59 is refused as one range, so it's written as two.
+fn range_text(start: Int, length: Int) -> Text {
+  if (start, length) == (0, 1439) { return "12am-12pm 12pm-11:59pm" }
+
+  "{twelve_hour(start)}-{twelve_hour(start + length)}"
+}
+
 test "a shift covers just the minutes from its start" (day: Day, start: Start, length: Length) {
-  hours = parse("{day.short} {twelve_hour(start)}-{twelve_hour(start + length)}")
+  hours = parse("{day.short} {range_text(start, length)}")
   first = Int(day) * 1440 + start
   expect hours.is_open(first) and hours.is_open((first + length - 1) % 10_080)
   expect not hours.is_open((first + 10_079) % 10_080)
@@ -67,11 +74,12 @@ fn ways_to_write(time: Int) -> List<Text> {
   [twelve_hour(time), twelve_hour(time).replace(":00", "").upper_ascii(), week.clock_text(time)]
 }
 
-test "a range near midnight is read as written on either clock, unless it's midnight to 23:59" {
+test "a range near midnight is read as written on either clock, but a whole day ends at 24:00" {
   opens = each(0, 1, 59, 1080, 1437)
   closes = each(1438, 1439, 1440)
   range = "{each(ways_to_write(opens))}-{each(ways_to_write(closes))}"
-  if (opens, closes) == (0, 1439) {
+  is_unclear = opens == 0 and closes >= 1439 and not range.ends_with("24:00")
+  if is_unclear {
     expect parse("Sat 9am-5pm; Sun {range}") fails BadHours(e) and e.reason.ends_with("00:00-24:00")
     expect parse_times(range) fails BadHours(e) and e.reason.ends_with("00:00-24:00")
   } else {
@@ -142,7 +150,7 @@ test "a day whose hours contradict each other is refused" {
 
 data Span { start: Start, length: Length }
 
-fn Span.text(self) -> Text { "{twelve_hour(@start)}-{twelve_hour(@start + @length)}" }
+fn Span.text(self) -> Text { range_text(@start, @length) }
 
 fn Span.shares_time_with(self, other: Span) -> Bool {
   max(@start, other.start) < min(@start + @length, other.start + other.length)

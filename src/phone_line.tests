@@ -9,7 +9,7 @@ fn problems_in(rows: Str) -> List<Text> {
 
 test "an office that ever closes needs a fallback" {
   expect problems_in("a,t,rats,1,1,always,,").is_empty()
-  expect problems_in("a,t,rats,1,1,Mon-Sat 00:00-24:00; Sun 00:00-23:59,,")
+  expect problems_in("a,t,rats,1,1,Mon-Sat 00:00-24:00; Sun 00:00-13:00 13:00-23:59,,")
     == ["a call about \"rats\" on Sun 23:59 has nowhere to go: \"a\" is closed and has no fallback"]
 }
 
