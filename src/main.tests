@@ -1,4 +1,5 @@
 // These tests run the real main on a simulated machine.
+import file_details
 import json
 import server/scenarios {
   CommandResult, check_all_or_nothing, check_concurrent, read_file, run_command, start_command,
@@ -611,5 +612,22 @@ test "a day that ends at 23:59 is a bad row, in a catalog or a calendar" with sc
       exit_code: 1,
       stderr: "phone-menus: {problem} is unclear: for a whole day, write 00:00-24:00\n",
     }
+  })
+}
+
+const phone_group = 7
+
+test "a folder that another group was given is refused, with the way to undo that" with scenarios {
+  with_town(() => {
+    expect run_command("town.csv --out 'our line'").exit_code == 0
+    before = read_file("our line/schedule.json")
+    file_details.chown("our line", none, phone_group)
+    file_details.chmod("our line", 0o750)
+    write_town_with_no_night_crew()
+    result = run_command("cut.csv --out 'our line'")
+    expect result.exit_code == 2 and read_file("our line/schedule.json") == before
+    expect result.stderr
+      == "phone-menus: can't write our line: its group, 7, has permissions of its own, which would "
+        + "be lost. Undo that with: chgrp -R 0 'our line' (README.md says how to share the files)\n"
   })
 }
