@@ -631,3 +631,27 @@ test "a folder that another group was given is refused, with the way to undo tha
         + "be lost. Undo that with: chgrp -R 0 'our line' (README.md says how to share the files)\n"
   })
 }
+
+test "whoever has access, a folder is replaced, or else is once the message has been followed"
+    with scenarios {
+  with_town(() => {
+    write_file("phones/notes.txt", "mine")
+    expect run_command("town.csv --out phones/line").exit_code == 0
+    file_details.chown("phones", none, phone_group)
+    file_details.chmod("phones", each(0o750, 0o2750))
+    file_details.chown("phones/line", none, each(0, phone_group))
+    file_details.chmod("phones/line", each(0o700, 0o705, 0o750, 0o755, 0o2775))
+
+    write_town_with_no_night_crew()
+    rerun = "cut.csv --out {each("phones/line", "phones/line/")}"
+    result = run_command(rerun)
+    if result.exit_code != 0 {
+      expect result.exit_code == 2 and read_file("phones/line/flows/period-03.json") is not none
+      advice = result.stderr.cut_text("chgrp -R ").1 else panic("no advice in {result.stderr}")
+      file_details.chown("phones/line", none, advice.cut(' ').0.to_int())
+      expect run_command(rerun).exit_code == 0
+    }
+
+    expect read_file("phones/line/flows/period-03.json") is none
+  })
+}
