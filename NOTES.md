@@ -64,6 +64,9 @@
 - `--out` can't be a link or `.`, and the folder above it has to exist.
 - An output folder that holds any file but this program's is refused, so keep recordings elsewhere.
   Edits to the program's own files are lost at the next run.
+- An output folder is refused for its group only if a new folder there would get another, and the group's
+  permissions differ from everyone else's. The message gives groups by number.
+- The output folder itself keeps its mode, less the umask. What's in it gets the umask's.
 
 ## Other rules of `--operator`
 - The operator doesn't count among its topic's services, so a topic that's left with one has no menu.

@@ -25,8 +25,22 @@ the same value, so keep all your dates in one calendar.
 `--at` prints `KEYS | LABEL | ENDING` for each service, in the catalog's order. The ending is
 `transfer NUMBER`, `voicemail NUMBER` or `message TEXT`. It doesn't affect the files.
 
-**Each run resets the folder's permissions.** It makes the folder and its files anew, with your own
-group and umask. If the phone system reads them under another account, give it access after each run.
+## Letting the phone system read the files
+**Each run makes the folder and its files anew,** so access that you give to them doesn't last. Give it
+to a folder above them, which passes its group on. Here `daemon` stands for the phone system's group.
+Do this once, as root or as a member of that group:
+
+    mkdir phones && chgrp daemon phones && chmod 2750 phones
+
+Then write into it each time, with a umask that lets the group read:
+
+    (umask 027 && tmp/phone-menus examples/city.csv --out phones/line)
+
+The group also has to be able to enter the folders above `phones`.
+
+If the output folder itself has been given to another group, with permissions of its own, replacing it
+would lock that group out. So the run exits with 2, keeps the old files, and gives the `chgrp` that
+undoes it.
 
 ## The catalog
 The catalog is a CSV file in UTF-8, with these eight columns in any order. Others are ignored.

@@ -3,6 +3,7 @@
 // Exits with 1 if no menus can be built from the catalog and the calendar, and with 2 for a wrong
 // option or a file that can't be read or written.
 import cli
+import file_details
 import file_trees
 import io
 import system
@@ -22,6 +23,10 @@ import ./spot_check { CityTime }
 claim never uses files except [
   io.read_text,
   io.walk,
+  FileInfo.open_parent,
+  file_details.folder_of,
+  file_details.metadata,
+  file_details.metadata_of,
   file_trees.save_tree_with,
   file_trees.TreeWriter.add_folder,
   file_trees.TreeWriter.add_file,
