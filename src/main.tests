@@ -2,9 +2,10 @@
 import file_details
 import json
 import server/scenarios {
-  CommandResult, check_all_or_nothing, check_concurrent, read_file, run_command, start_command,
-  write_file,
+  CommandResult, check_all_or_nothing, check_concurrent, main_host, read_file, run_command,
+  start_command, write_file,
 }
+import sim
 import ./phone_system { dial_every_key }
 
 const town = """
@@ -653,5 +654,34 @@ test "whoever has access, a folder is replaced, or else is once the message has 
     }
 
     expect read_file("phones/line/flows/period-03.json") is none
+  })
+}
+
+fn has_begun_to_write() -> Bool {
+  main_host().edit_disk(disk => disk.files.count((path, _) => path.ends_with("/script.txt")) == 2)
+}
+
+test "a file that arrives once a rerun has begun to write is kept, and the run is refused"
+    with scenarios {
+  with_town(() => {
+    expect run_command("town.csv --out line").exit_code == 0
+    for operation in 1..1000 {
+      (result, has_arrived) = sim.pause_at_file_operation(
+        operation,
+        1m,
+        () => run_command("town.csv --out line"),
+        _ => {
+          if not has_begun_to_write() { return false }
+          write_file("line/greeting.wav", "mine")
+          true
+        },
+      )
+      if has_arrived == false { continue }
+
+      expect result.exit_code == 2
+      break
+    }
+
+    expect read_file("line/greeting.wav") == "mine"
   })
 }
