@@ -685,3 +685,47 @@ test "a file that arrives once a rerun has begun to write is kept, and the run i
     expect read_file("line/greeting.wav") == "mine"
   })
 }
+
+// Whether all five new files would outlast a power cut, in the folder beside the old one.
+fn are_new_files_on_disk() -> Bool {
+  io.sync(".")
+  main_host().edit_disk(disk => {
+    var after_cut = disk.at_snapshot()
+    after_cut.restart(0)
+    after_cut.files.count((path, bytes) => path.starts_with(".partial") and bytes.size > 0) == 5
+  })
+}
+
+type Progress = writing | swapping | swapped
+
+const max_operations = 600
+
+test "a file of mine is kept whenever it arrives, but for the instant of the swap" with scenarios {
+  name = each("greeting.wav", "flows/greeting.wav")
+  operation = each(1..=max_operations)
+  with_town(() => {
+    expect run_command("town.csv --out line").exit_code == 0
+    before = read_file("line/schedule.json")
+    write_town_with_no_night_crew()
+    (result, progress) = sim.pause_at_file_operation(
+      operation,
+      1m,
+      () => run_command("cut.csv --out line"),
+      _ => {
+        write_file("line/{name}", "mine")
+        if read_file("line/schedule.json") != before { return Progress.swapped }
+        if are_new_files_on_disk() { Progress.swapping } else { Progress.writing }
+      },
+    )
+
+    if operation == max_operations { expect progress is none }  // So none was left out.
+
+    is_kept = read_file("line/{name}") == "mine"
+    if progress == :swapped { expect result.exit_code == 0 and is_kept }
+    if progress == :writing or result.exit_code != 0 {
+      expect result.stderr
+        == "phone-menus: can't write line: it holds {name}, which would be lost\n"
+      expect result.exit_code == 2 and is_kept and read_file("line/schedule.json") == before
+    }
+  })
+}
