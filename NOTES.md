@@ -16,8 +16,10 @@
 5. I'm never transferred to an office that's closed at that minute of that date, and an open office
    always takes its own calls.
 6. At every minute of every date, exactly one call flow answers the line.
-7. A run that fails leaves the last good files as they were, and no run removes a file of mine. The one
-   exception is a disk that fails just after the swap, which may leave all the new files.
+7. A run that fails leaves the last good files as they were, and no run removes a file of mine. There
+   are two exceptions. A disk that fails just after the swap may leave all the new files. And a file is
+   lost if it arrives in the last instant, between the final search of the folder and the swap. That
+   search comes after the new files have been written and flushed. README.md says how long that leaves.
 8. A calendar changes no call on a date that it doesn't list.
 9. `--at` tells me what the written files would do at that minute.
 10. With `--operator`, whichever menu I'm in, pressing 0 does just what it does on the main menu.

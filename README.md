@@ -25,6 +25,15 @@ the same value, so keep all your dates in one calendar.
 `--at` prints `KEYS | LABEL | ENDING` for each service, in the catalog's order. The ending is
 `transfer NUMBER`, `voicemail NUMBER` or `message TEXT`. It doesn't affect the files.
 
+**Keep your own files out of the output folder.** If it holds one, the run exits with 2 and changes
+nothing, even if the file arrived while the new ones were being written. The final search for such files
+comes after the new ones have been flushed to disk. **A file that arrives in the last instant, between
+that search and the swap, is still lost.** That instant doesn't grow with the time spent writing. It's
+two looks through the old folder, which took about 1 ms for the sample city and 20 ms for 1,150 flows,
+and a second flush with none of the new files left to write. That flush can wait for other programs'
+writes, and on a network share or a container's overlay it visits each file. If the folder's name has over
+238 bytes, it's the only flush, and so takes longer.
+
 ## Letting the phone system read the files
 **Each run makes the folder and its files anew,** so access that you give to them doesn't last. Give it
 to a folder above them, which passes its group on. Here `daemon` stands for the phone system's group.
@@ -151,8 +160,9 @@ If the check failed, the program would stop with a panic. That it always passes 
 - Once its rows have been read, a calendar is refused only because some call has nowhere to go.
 
 **Proved,** of the whole command: its only change to any file is to replace a folder, after the line
-has been built and a search for other people's files in that folder has found none. Once the save has
-reported success, the run doesn't fail. The search and the save themselves are only tested.
+has been built and a search for other people's files in that folder has found none. A second search,
+after the step that flushes the new files, has to find none too. Once the save has reported success, the
+run doesn't fail. The search, the flush and the save themselves are only tested.
 
 **Where the proofs stop.** They begin with the catalog, the calendar and the options as they were read,
 so hours that are misread can still send a call to a closed office. They don't rule out a panic. And they
@@ -194,3 +204,7 @@ take six small steps on trust, which are only tested:
 - *That a crash or a failing disk leaves the folder all old or all new.* Each test run tries about
   three quarters of the single faults. If the disk fails just after the swap, the run may fail with
   the new files in place.
+- *That a file which arrives during a save is kept.* One is added at each of a small run's file operations.
+- *That the commands above share the files, run after run.* A script runs them, and looks at groups and
+  modes. It doesn't read the files from another account.
+- *That a repeated option is refused.* Each of the seven is tried.

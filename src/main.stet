@@ -12,6 +12,7 @@ import ./calendar { Calendar }
 import ./calendar_csv
 import ./catalog { Refusal }
 import ./catalog_csv
+import ./folder_swap
 import ./listening { Pace, WordsPerMinute }
 import ./outline
 import ./output_folder
@@ -23,7 +24,9 @@ import ./spot_check { CityTime }
 claim never uses files except [
   io.read_text,
   io.walk,
+  io.Folder.sync_tree,
   FileInfo.open_parent,
+  folder_swap.open_beside,
   file_details.folder_of,
   file_details.metadata,
   file_details.metadata_of,

@@ -729,3 +729,15 @@ test "a file of mine is kept whenever it arrives, but for the instant of the swa
     }
   })
 }
+
+test "the folder can have any name that the disk allows, and its parent needn't be readable"
+    with scenarios {
+  name = each("línea\\1", "x".repeat(238), "x".repeat(239), "x".repeat(255))
+  with_town(() => {
+    io.make_folders("phones")
+    file_details.chmod("phones", each(0o700, 0o300))
+    for _ in 0..2 {
+      expect run_command("town.csv --out 'phones/{name}'").exit_code == 0
+    }
+  })
+}

@@ -1,23 +1,18 @@
 // Writes all of a run's files together. A new schedule beside old flows could ring a closed office,
 // so the folder is replaced as a whole.
 import error
-import file_details
 import file_trees
 import io
-import shlex
 import system
-import unix { Process }
 import ./calendar { Calendar }
 import ./catalog { Catalog }
 import ./chart
 import ./flow_files
+import ./folder_swap { find_other_group, flush_new_files }
 import ./phone_line { PhoneLine }
 import ./voice_script
 
 const fixed_names = [flow_files.schedule_name, voice_script.file_name, chart.file_name]
-
-// A folder with this bit in its mode gives its group to whatever is made in it.
-const set_group_id = 0o2000
 
 pub data File { name: Text, contents: Text }
 
@@ -25,18 +20,6 @@ pub data ForeignEntry { name: Text }
 
 pub ForeignEntry is Shown {
   fn text(self) -> LogLine { "it holds {@name}, which would be lost" }
-}
-
-// A new folder would get `new_group` in place of `group`.
-pub data OtherGroup { folder: Text, group: Int, new_group: Int }
-
-pub OtherGroup is Shown {
-  fn text(self) -> LogLine {
-    system.unquoted_line(
-      "its group, {@group}, has permissions of its own, which would be lost. Undo that with: "
-        + "chgrp -R {@new_group} {shlex.quote(@folder)} (README.md says how to share the files)"
-    )
-  }
 }
 
 pub fn files(catalog: Catalog, calendar: Calendar, line: PhoneLine) -> List<File> {
@@ -62,32 +45,21 @@ pub fn save(folder: Path, new_files: [File]) {
   }
 
   file_trees.save_tree_with(folder, options, tree => {
+    claim if succeeds { flush_new_files(folder) returned _ }
+    claim if succeeds {
+      after flush_new_files returned _ { find_foreign_entry(folder) returned none }
+    }
+
     tree.add_folder(flow_files.folder_name)
     for file in new_files { tree.add_file(file.name, fill: add => add(file.contents)) }
+
+    // A file may have arrived meanwhile. The library would flush the new ones after this search,
+    // which can take as long as writing them, so that's done first.
+    flush_new_files(folder)
+    if find_foreign_entry(folder) is some(name) { fail ForeignEntry { name } }
   }) catch error.Error(e) {
     if e.code == "denied" and find_other_group(folder) is some(other) { fail other }
     fail e
-  }
-}
-
-// The library won't replace such a folder, since its group would be locked out, but doesn't say so.
-fn find_other_group(folder: Path) -> OtherGroup? {
-  found = try file_details.metadata(folder, follow: false)
-  has_own_permissions = (found.mode >> 3) & 0o7 != found.mode & 0o7
-  if found.user != Process.user() or not has_own_permissions { return none }
-
-  parent = file_details.metadata_of(open_parent(folder))
-  new_group = if parent.mode & set_group_id != 0 { parent.group } else { Process.group() }
-  if found.group == new_group { return none }
-
-  OtherGroup { folder: folder.display(), group: found.group, new_group }
-}
-
-// The result reaches only the folder itself, and the unfinished one that a save puts beside it.
-fn open_parent(folder: Path) -> io.Folder {
-  match FileInfo.open_parent(folder, :read) {
-    :ok(handle) => file_details.folder_of(io.File.of(handle, folder.display()))
-    :failed(reason) => fail io.error(folder, reason)
   }
 }
 
