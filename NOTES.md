@@ -1,12 +1,8 @@
 # Notes
 
 ## Open questions
-- **Should the operator's 0 count toward `--max-choices`?** Today it does, by rule 2. So menus get more
-  pages, and `--max-choices 2` is refused unless there's at most one service besides the operator.
-- **Should `--operator` override a pin?** Today it doesn't, by rule 4. A run is refused if another
-  service's pin has a 0 in it, or if the operator's own pin would no longer reach it.
-- **Should the operator leave its topic in the calendar too?** Today it leaves only the topic's menu, so
-  `topic NAME,closed` still closes its office. Otherwise the option could ring a closed desk.
+- **Should the end of a night shift count among the next day's usual hours?** Today a shift belongs to the
+  day on which it starts. So `daily 10pm-6am; Sun 12am-2am` is accepted, and is open on Sunday at 04:00.
 
 ## Rules that must always hold
 1. I can reach every service from the main menu, at any time on any date.
@@ -46,8 +42,11 @@
   and `08:00-12:00 01:00-05:00`. So a shift of over 12 hours has to be plainly on one clock, as
   `7am-10pm` and `07:00-22:00` are.
 - A day that's named twice has both sets of hours, as in `Mon-Fri 8am-5pm; Wed 6pm-8pm`. If they overlap,
-  they're refused, unless the day's own hours cover all the usual ones, as `Wed 8am-7pm` would, or
-  last all day. So write `Mon-Thu 8am-5pm; Fri 8am-12pm` for an office that closes early on Fridays.
+  they're refused, unless the day's own hours are for just some of the usual days, and cover all the
+  usual hours, as `Wed 8am-7pm` would, or last all day. So write `Mon-Thu 8am-5pm; Fri 8am-12pm` for an
+  office that closes early on Fridays.
+- Where each part names a day that the other lacks, it would be a guess which is the exception. So
+  `Mon-Fri 8am-5pm; Wed,Sat 8am-7pm` is refused. Give Wednesday and Saturday a part each.
 - Parts that name just the same days count together, as those days' own hours. A day's usual hours are
   those of all its other parts that name some further day. A part also can't overlap the others for its
   own days and leave some of them out, as in `Sat 8am-12pm; Sat 1pm-5pm; Sat 8am-12pm`.
@@ -71,6 +70,10 @@
 - The output folder itself keeps its mode, less the umask. What's in it gets the umask's.
 
 ## Other rules of `--operator`
+- Its 0 counts toward `--max-choices`.
+- It never overrides a pin. A run is refused if another service's pin has a 0 in it, or if the operator's
+  own pin would no longer reach it.
+- The operator stays in its topic for the calendar, so `topic NAME,closed` applies to its office.
 - The operator doesn't count among its topic's services, so a topic that's left with one has no menu.
   There's no warning that the operator is read after that topic.
 - Its own pin shapes no menu. One such as `1 0` is accepted if the menus have that 0 anyway.

@@ -580,6 +580,16 @@ test "an early closing that would be ignored exits with 1" with scenarios {
   })
 }
 
+test "overlapping hours are refused where each part names a day that the other lacks"
+    with scenarios {
+  with_catalog(permits_open("Mon-Fri 8am-5pm; Wed,Sat 8am-7pm"), () => {
+    expect run_command("catalog.csv --at '2027-01-08 15:00'") == CommandResult {
+      exit_code: 1,
+      stderr: "phone-menus: line 2: hours: Wed has two sets of hours that overlap: give it just one\n",
+    }
+  })
+}
+
 test "a day's own hours can lengthen its usual ones, or add to them" with scenarios {
   catalog = """
     id,topic,label,calls,phone,hours,fallback,pin
