@@ -28,11 +28,13 @@ the same value, so keep all your dates in one calendar.
 **Keep your own files out of the output folder.** If it holds one, the run exits with 2 and changes
 nothing, even if the file arrived while the new ones were being written. The final search for such files
 comes after the new ones have been flushed to disk. **A file that arrives in the last instant, between
-that search and the swap, is still lost.** That instant doesn't grow with the time spent writing. It's
-two looks through the old folder, which took about 1 ms for the sample city and 20 ms for 1,150 flows,
-and a second flush with none of the new files left to write. That flush can wait for other programs'
-writes, and on a network share or a container's overlay it visits each file. If the folder's name has over
-238 bytes, it's the only flush, and so takes longer.
+that search and the swap, is still lost.**
+
+On a usual Linux disk, that instant doesn't grow with the time spent writing. It's two looks through the
+old folder, which took about 1 ms for the sample city and 20 ms for 1,150 flows, and a second flush that
+has none of the new files left to write, though it can wait for other programs' writes. On a network share
+or a container's overlay, that flush visits each new file again. If the folder's name has over 238 bytes,
+it's the only flush, and so takes longer.
 
 ## Letting the phone system read the files
 **Each run makes the folder and its files anew,** so access that you give to them doesn't last. Give it
@@ -202,7 +204,7 @@ take six small steps on trust, which are only tested:
   pins each, that's 188, 0.6% and 22%, and on 200 with an operator it's 176, 0.4% and 11%. Larger
   catalogs aren't compared.
 - *That a crash or a failing disk leaves the folder all old or all new.* Each test run tries about
-  three quarters of the single faults. If the disk fails just after the swap, the run may fail with
+  half of the single faults. If the disk fails just after the swap, the run may fail with
   the new files in place.
 - *That a file which arrives during a save is kept.* One is added at each of a small run's file operations.
 - *That the commands above share the files, run after run.* A script runs them, and looks at groups and
