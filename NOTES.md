@@ -1,9 +1,5 @@
 # Notes
 
-## Open questions
-- **Should the end of a night shift count among the next day's usual hours?** Today a shift belongs to the
-  day on which it starts. So `daily 10pm-6am; Sun 12am-2am` is accepted, and is open on Sunday at 04:00.
-
 ## Rules that must always hold
 1. I can reach every service from the main menu, at any time on any date.
 2. No menu offers me more than the allowed number of choices.
@@ -24,16 +20,16 @@
     usual ones are split.
 
 ## Other rules
-- Menus have two levels, the main menu and the topics, so a pin has at most two digits.
+- Menus have two levels, the main menu and the topics, so a pin has at most two digits. Pins that clash, or
+  that fill a menu which needs another choice, are refused.
 - Choices are read in the order 1 to 9, 0, pound. Each counts as a choice. Only a pin or `--operator`
   uses 0.
 - Choices that aren't pinned take the lowest free keys, and fill each page before the next.
 - Any service but the operator is offered in one place. On the main menu it's read before its own topic,
   even if that lengthens the wait. If the pins don't allow that, they win, with a warning. No key is
   skipped to avoid it, so it can also happen when pins take every choice on the main menu's last page.
-- A service has one call volume for all hours, and the order is chosen for the wording of open hours.
-- A topic has no menu of just one service, unless a pin asks for it.
-- Pins that clash, or that fill a menu which needs another choice, are refused.
+- A topic has no menu of just one service, unless a pin asks for it. The operator doesn't count among its
+  topic's services, and there's no warning that it's read after that topic.
 - No key goes back or repeats a menu. What follows silence or a wrong key is up to the phone system.
 - Ids, labels and topics are compared without regard to case. Two services can't share a label, and a
   label can't be a topic's name, unless it's that topic's only service. No label or topic can be
@@ -41,21 +37,16 @@
 - Hours that seem to lack an am or a pm are refused, such as `9:00-5:00`, `09:00-05:00`, `6pm-11:30`
   and `08:00-12:00 01:00-05:00`. So a shift of over 12 hours has to be plainly on one clock, as
   `7am-10pm` and `07:00-22:00` are.
-- A day that's named twice has both sets of hours, as in `Mon-Fri 8am-5pm; Wed 6pm-8pm`. If they overlap,
-  they're refused, unless the day's own hours are for just some of the usual days, and cover all the
-  usual hours, as `Wed 8am-7pm` would, or last all day. So write `Mon-Thu 8am-5pm; Fri 8am-12pm` for an
-  office that closes early on Fridays.
-- Where each part names a day that the other lacks, it would be a guess which is the exception. So
-  `Mon-Fri 8am-5pm; Wed,Sat 8am-7pm` is refused. Give Wednesday and Saturday a part each.
-- Parts that name just the same days count together, as those days' own hours. A day's usual hours are
-  those of all its other parts that name some further day. A part also can't overlap the others for its
-  own days and leave some of them out, as in `Sat 8am-12pm; Sat 1pm-5pm; Sat 8am-12pm`.
-- Hours that don't overlap add up, so `Mon-Fri 8am-12pm; Wed 1pm-5pm` is open on Wednesday morning.
-  `01:00-05:00` by itself is the small hours.
+- The parts that name one day add up, so `Mon-Fri 8am-12pm; Wed 1pm-5pm` is open on Wednesday morning.
+  Parts that name just the same days are together those days' own hours, and the usual hours are those of
+  the day's other parts that name some further day. A row is refused if its own hours overlap the usual
+  ones and leave some out, or if one part does that to the others for the same days. A whole day is exempt.
+  So `Mon-Fri 8am-5pm; Wed 8am-7pm` is accepted, but `Sat 8am-12pm; Sat 1pm-5pm; Sat 8am-12pm` is refused.
+  So is `Mon-Fri 8am-5pm; Wed,Sat 8am-7pm`, where either part could be the exception.
 - A phone number is any digits, spaces and `+-.()`, and is passed on as written, whatever its length.
 - Rows that share a number are each taken at their word, with no warning if their hours differ. So a
   calendar's `office ID` closes just that row.
-- An office is closed at its closing minute. Times are on the city's own clock.
+- Times are on the city's own clock.
 - A catalog is refused if, at some minute, a call's fallbacks run out or go in a circle. So is one with
   a `(fallback only)` row that no fallback names.
 - Line breaks and runs of spaces, in a cell or in the greeting, count as one space.
@@ -63,37 +54,27 @@
 - The menus are printed before the files are written. If they can't be printed, nothing is written.
 - The flows are plain JSON, for no particular phone system.
 - `--out` can't be a link or `.`, and the folder above it has to exist.
-- An output folder that holds any file but this program's is refused, so keep recordings elsewhere.
-  Edits to the program's own files are lost at the next run.
+- Edits to the program's own files are lost at the next run.
 - An output folder is refused for its group only if a new folder there would get another, and the group's
   permissions differ from everyone else's. The message gives groups by number.
 - The output folder itself keeps its mode, less the umask. What's in it gets the umask's.
 
 ## Other rules of `--operator`
-- Its 0 counts toward `--max-choices`.
-- It never overrides a pin. A run is refused if another service's pin has a 0 in it, or if the operator's
-  own pin would no longer reach it.
 - The operator stays in its topic for the calendar, so `topic NAME,closed` applies to its office.
-- The operator doesn't count among its topic's services, so a topic that's left with one has no menu.
-  There's no warning that the operator is read after that topic.
 - Its own pin shapes no menu. One such as `1 0` is accepted if the menus have that 0 anyway.
-- While its office is closed, every menu offers it in the words for its fallback, as for any service.
 - All its callers are taken to press 0 on the main menu's first page. Anyone who presses pound has
   heard it offered first, and that counts in their wait.
 - A catalog's bad rows are reported before a wrong id, and a wrong id before a calendar's bad rows.
 
 ## Other rules of the calendar
-- A row that changes nothing gets no warning, since holidays often fall on weekends.
-- Callers don't hear of a closure before its date.
 - The calendar changes an office's hours on a date only if some minute of that date differs from its
-  weekly hours. So callers of an office that's closed on Sundays anyway hear its weekly hours then.
+  weekly hours. So callers of an office that's closed on Sundays anyway hear its weekly hours then. A row
+  that changes nothing gets no warning, but its dates count toward the 1,000. A row that would go past that
+  is a bad row.
 - An office never closes if it's open at every minute of the week, however its hours are written.
 - The times that are spoken for a date are in order, and those that touch are joined.
 - A date uses the first flow that has the contents it needs, which may be a weekly one.
 - `(fallback only)` isn't a topic, so such a row is named by `all` or `office ID`.
-- `always` isn't a calendar's `hours`. A whole day is `00:00-24:00`.
-- Every listed date counts toward the 1,000, even if it changes nothing. A row that would go past that
-  is a bad row.
 - Each bad row is reported once, for its first fault. A stray quote ends the reading, so the rows after
   it are only checked once it's mended.
 - A calendar with headings and no rows is the same as none. One that lacks a heading exits with 1.

@@ -77,6 +77,9 @@ The catalog is a CSV file in UTF-8, with these eight columns in any order. Other
 midnight to 23:59, on either clock, is a bad row in a catalog or a calendar. Any other range is read as
 written, so `6pm-11:59pm` is closed for the day's last minute.
 
+**A shift belongs to the day on which it starts.** So `daily 10pm-6am; Sun 12am-2am` is accepted, and is
+open on Sunday at 04:00, during Saturday's shift.
+
 A menu that's too long ends with "For more options, press pound", so keys can look like `# 2 1`.
 **Keys that aren't pinned can move whenever the catalog changes.** To keep the ones that you've
 published, copy them into `pin`.
