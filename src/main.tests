@@ -40,6 +40,72 @@ test "the menus are printed with each service's wait" with scenarios {
   })
 }
 
+test "a menu that's too long goes on after the pound key" with scenarios {
+  catalog = """
+    id,topic,label,calls,phone,hours,fallback,pin
+    noise,nuisances,noise,100,555-0104,always,,
+    holes,streets,potholes,400,555-0101,always,,
+    rats,pests,rats,200,555-0103,always,,
+    leaks,water,leaks,300,555-0102,always,,
+    """
+  with_catalog(catalog, () => {
+    expect run_command("catalog.csv --max-choices 3 --words-per-minute 60") == CommandResult {
+      stdout: """
+        Keys  Choice    Calls    Wait
+        1     potholes    400   6.0 s
+        2     leaks       300  10.0 s
+        # 1   rats        200  21.0 s
+        # 2   noise       100  25.0 s
+
+        4 services in 2 menus. The average wait is 12.1 s.
+
+        """,
+    }
+  })
+}
+
+test "a spreadsheet's export with no calls has no average wait" with scenarios {
+  catalog = "Notes;Pin;Label;ID;Topic;Calls;Phone;Hours;Fallback\r\n"
+    + "new;2;  street   lights ;lights;streets;0;555-0102;always;\r\n"
+    + ";;;;;;;;\r\n"
+    + ";1;leaks;leaks;water;0;555-0101;always;\r\n"
+  with_catalog(catalog, () => {
+    expect run_command("catalog.csv") == CommandResult {
+      stdout: """
+        Keys  Choice         Calls   Wait
+        1     leaks              0  3.6 s
+        2     street lights      0  5.6 s
+
+        2 services in 1 menu.
+
+        """,
+    }
+  })
+}
+
+test "a pin can give a topic a menu of one service" with scenarios {
+  catalog = """
+    id,topic,label,calls,phone,hours,fallback,pin
+    holes,streets,potholes,300,555-0101,always,,1 1
+    snow,streets,snow,100,555-0102,always,,2
+    """
+  with_catalog(catalog, () => {
+    expect run_command("catalog.csv") == CommandResult {
+      stdout: """
+        Keys  Choice      Calls   Wait
+        1     streets
+        1 1     potholes    300  7.2 s
+        2     snow          100  5.2 s
+
+        2 services in 2 menus. The average wait is 6.7 s.
+
+        """,
+      stderr: "phone-menus: warning: the pins put \"snow\" after \"streets\", "
+        + "where its callers may look for it\n",
+    }
+  })
+}
+
 test "a pin that hides a service behind its topic is kept, with a warning" with scenarios {
   with_town(() => {
     write_file("pins.csv", town.replace("night,\n", "night,1 1\n").replace("7102,", "7102,2"))
@@ -58,6 +124,51 @@ test "a wrong catalog exits with 1, and lists its problems" with scenarios {
       exit_code: 1,
       stderr: "phone-menus: line 2: phone: \"soon\" isn't a number to dial\n"
         + "phone-menus: line 5: label: can't be blank\n",
+    }
+  })
+}
+
+test "unclear hours are listed with a catalog's other problems" with scenarios {
+  catalog = """
+    id,topic,label,calls,phone,hours,fallback,pin
+    holes,streets,potholes,300,soon,always,,
+    leaks,water,leaks,100,555-0102,Mon-Fri 09:00-05:00,voicemail 7102,
+    """
+  with_catalog(catalog, () => {
+    expect run_command("catalog.csv") == CommandResult {
+      exit_code: 1,
+      stderr: "phone-menus: line 2: phone: \"soon\" isn't a number to dial\n"
+        + "phone-menus: line 3: hours: \"09:00-05:00\" is unclear: write it with am and pm\n",
+    }
+  })
+}
+
+test "pins that clash exit with 1" with scenarios {
+  catalog = """
+    id,topic,label,calls,phone,hours,fallback,pin
+    holes,streets,potholes,300,555-0101,always,,1 1
+    leaks,water,leaks,100,555-0102,always,,1 2
+    """
+  with_catalog(catalog, () => {
+    expect run_command("catalog.csv") == CommandResult {
+      exit_code: 1,
+      stderr: "phone-menus: \"potholes\" (pin 1 1) and \"leaks\" (pin 1 2): "
+        + "one key can't lead to two topics\n",
+    }
+  })
+}
+
+test "a call that has nowhere to go exits with 1" with scenarios {
+  catalog = """
+    id,topic,label,calls,phone,hours,fallback,pin
+    rats,pests,rats,100,555-0101,daily 8am-8pm,transfer night,
+    night,(fallback only),the night crew,,555-0199,daily 8pm-7am,transfer rats,
+    """
+  with_catalog(catalog, () => {
+    expect run_command("catalog.csv") == CommandResult {
+      exit_code: 1,
+      stderr: "phone-menus: a call about \"rats\" on Mon 07:00 has nowhere to go: "
+        + "its fallbacks go in a circle of closed offices\n",
     }
   })
 }
@@ -172,6 +283,29 @@ test "a run that can't print its menus leaves the files as they were" with scena
     process.close_output()
     expect process.wait_for_exit(1m) == 2
     expect read_file("line/schedule.json") == before
+  })
+}
+
+test "the menus are printed even if the folder is refused" with scenarios {
+  catalog = """
+    id,topic,label,calls,phone,hours,fallback,pin
+    holes,streets,potholes,300,555-0101,always,,
+    """
+  with_catalog(catalog, () => {
+    write_file("line/greeting.wav", "mine")
+    expect run_command("catalog.csv --out line") == CommandResult {
+      exit_code: 2,
+      stdout: """
+        Keys  Choice    Calls   Wait
+        1     potholes    300  3.6 s
+
+        1 service in 1 menu. The average wait is 3.6 s.
+
+        """,
+      stderr: "phone-menus: can't write line: it holds greeting.wav, which would be lost\n",
+    }
+
+    expect read_file("line/greeting.wav") == "mine"
   })
 }
 
@@ -605,6 +739,27 @@ test "a day's own hours can lengthen its usual ones, or add to them" with scenar
         2 | your water bill | transfer 555-0102
         3 | potholes | voicemail 7103
         4 | noise | transfer 555-0104
+
+        """,
+    }
+  })
+}
+
+test "a night shift belongs to the day on which it starts" with scenarios {
+  catalog = """
+    id,topic,label,calls,phone,hours,fallback,pin
+    noise,nuisances,noise,100,555-0101,Sat 10pm-6am,voicemail 7101,1
+    snow,streets,snow,100,555-0102,Sun 10pm-6am,message Call back tonight.,2
+    tow,parking,towing,100,555-0103,Sat 10pm-4am,transfer snow,3
+    leaks,water,leaks,100,555-0104,daily 10pm-6am; Sun 12am-2am,voicemail 7104,4
+    """
+  with_catalog(catalog, () => {
+    expect run_command("catalog.csv --at '2027-01-10 04:00'") == CommandResult {
+      stdout: """
+        1 | noise | transfer 555-0101
+        2 | snow | message Call back tonight.
+        3 | towing | message Call back tonight.
+        4 | leaks | transfer 555-0104
 
         """,
     }
