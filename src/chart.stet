@@ -151,7 +151,7 @@ fn period_rows(catalog: Catalog, timetable: Timetable) -> List<Html> {
 fn times_of(timetable: Timetable, period: Size) -> Text {
   var days_by_times = Map<Text, List<Text>>()
   for day in Day.all {
-    slots = timetable.slots.filter(slot => slot.period == period and slot.day() == day)
+    slots = timetable.slots.filter(slot => slot.flow == period and slot.day() == day)
     if slots.is_empty() { continue }
 
     times = slots.map(slot => "{slot.start_text()}-{slot.end_text()}").join(" and ")

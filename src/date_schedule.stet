@@ -3,12 +3,10 @@ import ./calendar { OfficeDay }
 import ./catalog { Catalog }
 import ./flow { DeadEnd, Flow }
 import ./plan { Plan }
+import ./schedule { Slot, fills_until }
 import ./timetable { Period }
-import ./week { MinuteOfDay, TimeOfDay, minutes_per_day }
+import ./week { MinuteOfDay, minutes_per_day }
 import ./wording
-
-// From `start` until just before `end`, calls are answered by the flow at that position.
-pub data Slot { start: MinuteOfDay, end: TimeOfDay, flow: Size }
 
 pub data DeadEndAt { minute: MinuteOfDay, dead_end: DeadEnd }
 
@@ -39,25 +37,6 @@ fn SharedFlows.find_or_add(edit self, take flow: Flow) -> Size {
 
 pub fn period_at(today: [OfficeDay], minute: MinuteOfDay) -> Period {
   Period { is_open: today.map(office => office.is_open[minute]) }
-}
-
-// Whether the slots run from midnight until `end`, with no gap and no overlap.
-pub spec fn fills_day_until(slots: [Slot], end: Int) -> Bool {
-  if slots.size == 0 { return end == 0 }
-
-  slots[0].start == 0
-    and slots[slots.size - 1].end == end
-    and (every slot in slots { slot.start < slot.end <= end })
-    and (every i in 1..slots.size { slots[i].start == slots[i - 1].end })
-}
-
-pub proof fn some_slot_has(slots: [Slot], minute: MinuteOfDay) {
-  require fills_day_until(slots, minutes_per_day)
-
-  claim any slot in slots { slot.start <= minute < slot.end }
-  decreases minute
-
-  if minute > 0 { some_slot_has(slots, minute - 1) }
 }
 
 // Whether each slot's flow suits the offices that are open, at every minute of the slot.
@@ -94,7 +73,7 @@ pub fn of(
 ) -> List<Slot> {
   claim only_adds(old shared.flows, shared.flows, plan)
   claim if succeeds {
-    fills_day_until(result, minutes_per_day) and follows_hours(result, shared.flows, catalog, today)
+    fills_until(result, minutes_per_day) and follows_hours(result, shared.flows, catalog, today)
   }
 
   claim if fails {
@@ -108,7 +87,7 @@ pub fn of(
   var slots = List<Slot>()
   for minute in 0..minutes_per_day {
     // The slots cover the minutes so far, and are right about each of them.
-    invariant fills_day_until(slots, minute)
+    invariant fills_until(slots, minute)
     invariant follows_hours(slots, shared.flows, catalog, today)
 
     if minute > 0 and today.all(office => office.is_open[minute] == office.is_open[minute - 1]) {

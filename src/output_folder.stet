@@ -28,8 +28,8 @@ pub fn files(catalog: Catalog, calendar: Calendar, line: PhoneLine) -> List<File
     File { name: voice_script.file_name, contents: voice_script.text(line.flows) },
     File { name: chart.file_name, contents: chart.html(catalog, calendar, line).into_text() },
   ]
-  for period, flow in line.flows {
-    all.push(File { name: flow_files.flow_name(period), contents: flow_files.flow_json(flow) })
+  for position, flow in line.flows {
+    all.push(File { name: flow_files.flow_name(position), contents: flow_files.flow_json(flow) })
   }
 
   all

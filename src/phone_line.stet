@@ -8,6 +8,7 @@ import ./flow { DeadEnd, Flow }
 import ./layout
 import ./listening { Pace }
 import ./plan { ChoiceLimit, Plan }
+import ./schedule { Slot, fills_until, some_slot_has }
 import ./timetable { Period, Timetable }
 import ./week { Minute, MinuteOfDay }
 import ./wording
@@ -20,18 +21,16 @@ pub data Settings { limit: ChoiceLimit, pace: Pace, greeting: Text, operator: Si
 pub type PhoneLine {
   pub readonly plan: Plan,
   pub readonly timetable: Timetable,
-  pub readonly dates: Map<Date, List<date_schedule.Slot>>,
+  pub readonly dates: Map<Date, List<Slot>>,
   pub readonly flows: List<Flow>,
 }
 
 // Returns the position of the flow that answers then. A date's own slots override its weekday's.
 pub fn PhoneLine.flow_at(self, date: Date, minute: MinuteOfDay) -> Size? {
-  if @dates.get(date) is some(slots) {
-    return slots.first_where(slot => slot.start <= minute < slot.end)?.flow
+  match @dates.get(date) {
+    some(slots) => schedule.flow_at(slots, minute)
+    none => schedule.flow_at(@timetable.slots, week.minute_on(date, minute))
   }
-
-  in_week = week.minute_on(date, minute)
-  @timetable.slots.first_where(slot => slot.start <= in_week < slot.end)?.period
 }
 
 // Whether no ending of the flow transfers a call, except to the number of an office that's open.
@@ -66,11 +65,11 @@ spec fn PhoneLine.suits(
 }
 
 // Whether each weekly slot's flow suits the offices that are usually open at its minutes.
-spec fn follows_weekly_hours(slots: [timetable.Slot], flows: [Flow], catalog: Catalog) -> Bool {
+spec fn follows_weekly_hours(slots: [Slot], flows: [Flow], catalog: Catalog) -> Bool {
   every slot in slots {
-    slot.period < flows.size and every minute: Minute {
+    slot.flow < flows.size and every minute: Minute {
       if slot.start <= minute < slot.end {
-        flows[slot.period].suits(catalog, timetable.period_at(catalog.offices, minute))
+        flows[slot.flow].suits(catalog, timetable.period_at(catalog.offices, minute))
       }
     }
   }
@@ -84,10 +83,10 @@ proof fn date_is_served(
   date: Date,
   minute: MinuteOfDay,
 ) {
-  require timetable.fills_week_until(line.timetable.slots, week.minutes_per_week)
+  require fills_until(line.timetable.slots, week.minutes_per_week)
   require follows_weekly_hours(line.timetable.slots, line.flows, catalog)
   require match line.dates.get(date) {
-    some(slots) => date_schedule.fills_day_until(slots, week.minutes_per_day)
+    some(slots) => fills_until(slots, week.minutes_per_day)
       and date_schedule.follows_hours(slots, line.flows, catalog, today)
     none => date_schedule.period_at(today, minute)
       == timetable.period_at(catalog.offices, week.minute_on(date, minute))
@@ -96,12 +95,8 @@ proof fn date_is_served(
   claim line.suits(date, minute, catalog, date_schedule.period_at(today, minute))
 
   match line.dates.get(date) {
-    some(slots) => date_schedule.some_slot_has(slots, minute)
-    none => timetable.some_slot_has(
-      line.timetable.slots,
-      week.minutes_per_week,
-      week.minute_on(date, minute),
-    )
+    some(slots) => some_slot_has(slots, week.minutes_per_day, minute)
+    none => some_slot_has(line.timetable.slots, week.minutes_per_week, week.minute_on(date, minute))
   }
 }
 
@@ -131,7 +126,7 @@ pub fn build(catalog: Catalog, calendar: Calendar, settings: Settings) -> PhoneL
   // Only a date that's listed can override its weekday, and then it does so for the whole day.
   claim if succeeds {
     every date, slots in result.dates {
-      calendar.lists(date) and date_schedule.fills_day_until(slots, week.minutes_per_day)
+      calendar.lists(date) and fills_until(slots, week.minutes_per_day)
     }
   }
 
@@ -165,7 +160,7 @@ pub fn build(catalog: Catalog, calendar: Calendar, settings: Settings) -> PhoneL
     // Flows are only added at the end, so the slots of earlier dates stay right.
     invariant date_schedule.only_adds(line.flows, shared.flows, line.plan)
     invariant every done, slots in line.dates {
-      date_schedule.fills_day_until(slots, week.minutes_per_day)
+      fills_until(slots, week.minutes_per_day)
         and date_schedule.follows_hours(
           slots,
           shared.flows,
@@ -215,16 +210,14 @@ fn build_week(catalog: Catalog, settings: Settings) -> PhoneLine {
   }
 
   claim if succeeds { plan.offers_operator(result.plan.menus, settings.operator) }
-  claim if succeeds {
-    timetable.fills_week_until(result.timetable.slots, week.minutes_per_week)
-  }
+  claim if succeeds { fills_until(result.timetable.slots, week.minutes_per_week) }
 
   claim if succeeds {
     every slot in result.timetable.slots {
-      slot.period < result.flows.size and every minute: Minute {
+      slot.flow < result.flows.size and every minute: Minute {
         if slot.start <= minute < slot.end {
-          rings_only_open_offices(result.flows[slot.period], catalog.offices, minute)
-            and rings_every_open_office(result.flows[slot.period], catalog, minute)
+          rings_only_open_offices(result.flows[slot.flow], catalog.offices, minute)
+            and rings_every_open_office(result.flows[slot.flow], catalog, minute)
         }
       }
     }
@@ -233,10 +226,10 @@ fn build_week(catalog: Catalog, settings: Settings) -> PhoneLine {
   // A closed office's caller gets what its chain of fallbacks leads to at that minute.
   claim if succeeds {
     every slot in result.timetable.slots {
-      slot.period < result.flows.size and every minute: Minute {
+      slot.flow < result.flows.size and every minute: Minute {
         if slot.start <= minute < slot.end {
           period = timetable.period_at(catalog.offices, minute)
-          flow.follows_fallbacks(result.flows[slot.period].services, catalog, period)
+          flow.follows_fallbacks(result.flows[slot.flow].services, catalog, period)
         }
       }
     }
@@ -266,12 +259,12 @@ fn build_week(catalog: Catalog, settings: Settings) -> PhoneLine {
   for index, period in times.periods {
     flows.push(flow.of(catalog, menus, period, spoken_hours, settings.greeting) catch dead_end {
       prove every slot in times.slots {
-        if slot.period == index {
+        if slot.flow == index {
           flow.has_dead_end(catalog, timetable.period_at(catalog.offices, slot.start))
         }
       }
 
-      slot = times.slots.first_where(slot => slot.period == index) else panic("a period has a slot")
+      slot = times.slots.first_where(slot => slot.flow == index) else panic("a period has a slot")
       fail explain(dead_end, catalog, week.minute_text(slot.start))
     })
   }

@@ -9,9 +9,9 @@ fn offices_open(texts: [Str]) -> List<Office> {
   offices
 }
 
-fn slots_on(timetable: Timetable, day: Day) -> List<Text> {
+fn slots_on(timetable: Timetable, day: week.Day) -> List<Text> {
   slots = timetable.slots.filter(slot => slot.day() == day)
-  slots.map(slot => "{slot.start_text()}-{slot.end_text()} {slot.period}")
+  slots.map(slot => "{slot.start_text()}-{slot.end_text()} {slot.flow}")
 }
 
 test "times with the same offices open share a period" {
