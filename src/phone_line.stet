@@ -2,7 +2,7 @@
 // on.
 import time { Date }
 import ./calendar { Calendar, OfficeDay }
-import ./catalog { Catalog, Office, Refusal, has_no_pins }
+import ./catalog { Catalog, Refusal, has_no_pins }
 import ./date_schedule { SharedFlows }
 import ./flow { DeadEnd, Flow }
 import ./layout
@@ -30,23 +30,6 @@ pub fn PhoneLine.flow_at(self, date: Date, minute: MinuteOfDay) -> Size? {
   match @dates.get(date) {
     some(slots) => schedule.flow_at(slots, minute)
     none => schedule.flow_at(@timetable.slots, week.minute_on(date, minute))
-  }
-}
-
-// Whether no ending of the flow transfers a call, except to the number of an office that's open.
-spec fn rings_only_open_offices(flow: Flow, offices: [Office], minute: Minute) -> Bool {
-  every ending in flow.services {
-    if ending.then is :transfer(phone) {
-      any office in offices { office.phone == phone and office.hours.is_open(minute) }
-    }
-  }
-}
-
-// Whether every service whose office is open is transferred to that office.
-spec fn rings_every_open_office(flow: Flow, catalog: Catalog, minute: Minute) -> Bool {
-  flow.services.size == catalog.services.size and every i, service in catalog.services {
-    office = catalog.offices[service.office]
-    if office.hours.is_open(minute) { flow.services[i].then == :transfer(office.phone) }
   }
 }
 
@@ -212,29 +195,8 @@ fn build_week(catalog: Catalog, settings: Settings) -> PhoneLine {
   claim if succeeds { plan.offers_operator(result.plan.menus, settings.operator) }
   claim if succeeds { fills_until(result.timetable.slots, week.minutes_per_week) }
 
-  claim if succeeds {
-    every slot in result.timetable.slots {
-      slot.flow < result.flows.size and every minute: Minute {
-        if slot.start <= minute < slot.end {
-          rings_only_open_offices(result.flows[slot.flow], catalog.offices, minute)
-            and rings_every_open_office(result.flows[slot.flow], catalog, minute)
-        }
-      }
-    }
-  }
-
-  // A closed office's caller gets what its chain of fallbacks leads to at that minute.
-  claim if succeeds {
-    every slot in result.timetable.slots {
-      slot.flow < result.flows.size and every minute: Minute {
-        if slot.start <= minute < slot.end {
-          period = timetable.period_at(catalog.offices, minute)
-          flow.follows_fallbacks(result.flows[slot.flow].services, catalog, period)
-        }
-      }
-    }
-  }
-
+  // At every minute of the week, an open office takes its own calls, no call is transferred to a
+  // closed one, and a closed office's caller gets what its chain of fallbacks leads to.
   claim if succeeds {
     follows_weekly_hours(result.timetable.slots, result.flows, catalog)
   }
