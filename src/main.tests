@@ -18,13 +18,17 @@ const town = """
 
   """
 
-fn with_town(scene: fn()) {
-  scenarios.run(main, autostart: false, files: [("town.csv", town)], scene)
+// Plays the scene on a machine that has catalog.csv, and calendar.csv if its rows are given.
+fn with_catalog(catalog: Str, calendar_rows: Str? = none, scene: fn()) {
+  calendar = "date,name,offices,hours\n{calendar_rows else ""}"
+  var files: List<(Str, [u8])> = [("catalog.csv", catalog.bytes)]
+  if calendar_rows is not none { files.push(("calendar.csv", calendar.bytes)) }
+  scenarios.run(main, autostart: false, files: files, scene)
 }
 
 test "the menus are printed with each service's wait" with scenarios {
-  with_town(() => {
-    expect run_command("town.csv --max-choices 3 --words-per-minute 60") == CommandResult {
+  with_catalog(town, () => {
+    expect run_command("catalog.csv --max-choices 3 --words-per-minute 60") == CommandResult {
       stdout: """
         Keys  Choice                   Calls    Wait
         1     streets
@@ -107,7 +111,7 @@ test "a pin can give a topic a menu of one service" with scenarios {
 }
 
 test "a pin that hides a service behind its topic is kept, with a warning" with scenarios {
-  with_town(() => {
+  with_catalog(town, () => {
     write_file("pins.csv", town.replace("night,\n", "night,1 1\n").replace("7102,", "7102,2"))
     result = run_command("pins.csv")
     expect result.exit_code == 0 and result.stdout.contains("\n2     a hole in the road")
@@ -118,7 +122,7 @@ test "a pin that hides a service behind its topic is kept, with a warning" with 
 }
 
 test "a wrong catalog exits with 1, and lists its problems" with scenarios {
-  with_town(() => {
+  with_catalog(town, () => {
     write_file("bad.csv", town.replace("555-0101", "soon").replace("an operator", ""))
     expect run_command("bad.csv") == CommandResult {
       exit_code: 1,
@@ -174,21 +178,21 @@ test "a call that has nowhere to go exits with 1" with scenarios {
 }
 
 test "a missing file or a wrong option exits with 2" with scenarios {
-  with_town(() => {
+  with_catalog(town, () => {
     expect run_command("x")
       == CommandResult { exit_code: 2, stderr: "phone-menus: \"x\": no such file or folder\n" }
-    expect run_command("town.csv --max-choices 1").exit_code == 2
-    expect run_command("town.csv --max-choices 10").exit_code == 2
-    expect run_command("town.csv --words-per-minute 0").exit_code == 2
-    expect run_command("town.csv --greeting ' \u{a0}'").exit_code == 2
+    expect run_command("catalog.csv --max-choices 1").exit_code == 2
+    expect run_command("catalog.csv --max-choices 10").exit_code == 2
+    expect run_command("catalog.csv --words-per-minute 0").exit_code == 2
+    expect run_command("catalog.csv --greeting ' \u{a0}'").exit_code == 2
   })
 }
 
 fn read_json(path: Str) -> json.Doc { json.parse(read_file(path) else panic("no {path}")) }
 
 test "the schedule names a flow file for each time of the week" with scenarios {
-  with_town(() => {
-    expect run_command("town.csv --out line").exit_code == 0
+  with_catalog(town, () => {
+    expect run_command("catalog.csv --out line").exit_code == 0
     schedule = read_json("line/schedule.json")
     expect schedule.root().item(2).json()
       == `{"day":"monday","from":"17:00","until":"23:00","flow":"flows/period-03.json"}`
@@ -205,7 +209,7 @@ const city: Str = embed "../examples/city.csv"
 
 // Staff publish the printed keys, and copy them into `pin`.
 test "the printed keys are those of the written flows" with scenarios {
-  with_town(() => {
+  with_catalog(town, () => {
     write_file("city.csv", city)
     (option, limit) = each(("", 5), ("--max-choices 3", 3))
     report = run_command("city.csv --out line {option}").stdout
@@ -220,8 +224,8 @@ test "the printed keys are those of the written flows" with scenarios {
 }
 
 test "the script has each clip that a flow plays, once, and no other" with scenarios {
-  with_town(() => {
-    expect run_command("town.csv --out line --greeting Hello.").exit_code == 0
+  with_catalog(town, () => {
+    expect run_command("catalog.csv --out line --greeting Hello.").exit_code == 0
     var played = Set<Text>()
     for period in 1..=3 {
       flow = read_json("line/flows/period-0{period}.json")
@@ -244,10 +248,10 @@ test "the script has each clip that a flow plays, once, and no other" with scena
 
 // Such as one that's given as --greeting "$(cat greeting.txt)".
 test "a greeting of several lines is one line of the script" with scenarios {
-  with_town(() => {
+  with_catalog(town, () => {
     line_break = each("\n", "\r\n", "\n\n  ", "\u{2028}")
     greeting = "Hello.{line_break}In an emergency, dial 9 1 1.\n"
-    expect run_command("town.csv --out line --greeting '{greeting}'").exit_code == 0
+    expect run_command("catalog.csv --out line --greeting '{greeting}'").exit_code == 0
     flow = read_json("line/flows/period-01.json")
     clip = flow.at("greeting").item(0).at("clip").text()
     script = read_file("line/script.txt") else ""
@@ -260,8 +264,8 @@ fn write_town_with_no_night_crew() {
 }
 
 test "a later run leaves no stale flow, and a refused one changes nothing" with scenarios {
-  with_town(() => {
-    expect run_command("town.csv --out line").exit_code == 0
+  with_catalog(town, () => {
+    expect run_command("catalog.csv --out line").exit_code == 0
     before = read_file("line/schedule.json")
     write_file("bad.csv", town.replace("voicemail 7199", ""))
     expect run_command("bad.csv --out line").exit_code == 1
@@ -275,8 +279,8 @@ test "a later run leaves no stale flow, and a refused one changes nothing" with 
 }
 
 test "a run that can't print its menus leaves the files as they were" with scenarios {
-  with_town(() => {
-    expect run_command("town.csv --out line").exit_code == 0
+  with_catalog(town, () => {
+    expect run_command("catalog.csv --out line").exit_code == 0
     before = read_file("line/schedule.json")
     write_town_with_no_night_crew()
     process = start_command("cut.csv --out line", has_piped_output: true)
@@ -310,50 +314,50 @@ test "the menus are printed even if the folder is refused" with scenarios {
 }
 
 test "a folder that holds someone's file is left alone" with scenarios {
-  with_town(() => {
-    expect run_command("town.csv --out line").exit_code == 0
+  with_catalog(town, () => {
+    expect run_command("catalog.csv --out line").exit_code == 0
     name = each("greeting.wav", ".notes", "flows/period-01.json.bak", "flows/period-1.json")
     write_file("line/{name}", "mine")
-    result = run_command("town.csv --out line")
+    result = run_command("catalog.csv --out line")
     expect result.exit_code == 2 and result.stderr.contains(name)
     expect read_file("line/{name}") == "mine"
 
     write_file("other/schedule.json", "mine")
-    expect run_command("town.csv --out other").exit_code == 2
+    expect run_command("catalog.csv --out other").exit_code == 2
     expect read_file("other/schedule.json") == "mine"
   })
 }
 
 test "a folder of someone's is left alone, even if it has the name of a flow" with scenarios {
-  with_town(() => {
-    expect run_command("town.csv --out line").exit_code == 0
+  with_catalog(town, () => {
+    expect run_command("catalog.csv --out line").exit_code == 0
     folder = each("clips", "flows/old", "flows/period-09.json")
     write_file("line/{folder}/hello.wav", "mine")
-    result = run_command("town.csv --out line")
+    result = run_command("catalog.csv --out line")
     expect result.exit_code == 2 and result.stderr.contains(folder)
     expect read_file("line/{folder}/hello.wav") == "mine"
   })
 }
 
 test "a file is never replaced by the folder" with scenarios {
-  with_town(() => {
-    expect run_command("town.csv --out town.csv").exit_code == 2
-    expect read_file("town.csv") == town
+  with_catalog(town, () => {
+    expect run_command("catalog.csv --out catalog.csv").exit_code == 2
+    expect read_file("catalog.csv") == town
   })
 }
 
 test "whatever fails, the folder is all old or all new" with scenarios {
-  with_town(() => {
-    expect run_command("town.csv --out line").exit_code == 0
+  with_catalog(town, () => {
+    expect run_command("catalog.csv --out line").exit_code == 0
     write_town_with_no_night_crew()
     check_all_or_nothing("cut.csv --out line")
   })
 }
 
 test "two runs at once don't mix their files" with scenarios {
-  with_town(() => {
+  with_catalog(town, () => {
     write_town_with_no_night_crew()
-    check_concurrent("town.csv --out line", "cut.csv --out line", busy: ["busy"])
+    check_concurrent("catalog.csv --out line", "cut.csv --out line", busy: ["busy"])
   })
 }
 
@@ -379,14 +383,8 @@ const holidays = """
 
   """
 
-fn with_calendar(rows: Str, scene: fn()) {
-  calendar = "date,name,offices,hours\n{rows}"
-  files = [("catalog.csv", resort.bytes), ("calendar.csv", calendar.bytes)]
-  scenarios.run(main, autostart: false, files: files, scene)
-}
-
 test "a calendar leaves the report as it was" with scenarios {
-  with_calendar(holidays, () => {
+  with_catalog(resort, calendar_rows: holidays, () => {
     option = each("", "--calendar calendar.csv --out line")
     expect run_command("catalog.csv {option}") == CommandResult {
       stdout: """
@@ -411,7 +409,7 @@ test "dates follow the week in the schedule, and share their flows" with scenari
     2027-12-19,no crew,office night,5pm-12am
     2027-07-05 to 2027-07-06,the Fourth,all,closed
     """
-  with_calendar(rows, () => {
+  with_catalog(resort, calendar_rows: rows, () => {
     expect run_command("catalog.csv --calendar calendar.csv --out line").exit_code == 0
     entries = read_json("line/schedule.json").root().items().map(entry => "{entry.json()}")
     expect entries.filter(entry => not entry.contains(`"day"`)) == [
@@ -427,13 +425,17 @@ test "dates follow the week in the schedule, and share their flows" with scenari
 
 test "a date is scheduled whole, though its only change makes no difference to a call"
     with scenarios {
-  with_calendar("2027-07-05,a drill,office night,12am-8am 11am-12pm 5pm-12am", () => {
-    expect run_command("catalog.csv --calendar calendar.csv --out line").exit_code == 0
-    entries = read_json("line/schedule.json").root().items().map(entry => "{entry.json()}")
-    monday = entries.filter(entry => entry.contains("monday"))
-    expect entries.filter(entry => entry.contains(`"date"`))
-      == monday.map(entry => entry.replace(`"day":"monday"`, `"date":"2027-07-05"`))
-  })
+  with_catalog(
+    resort,
+    calendar_rows: "2027-07-05,a drill,office night,12am-8am 11am-12pm 5pm-12am",
+    () => {
+      expect run_command("catalog.csv --calendar calendar.csv --out line").exit_code == 0
+      entries = read_json("line/schedule.json").root().items().map(entry => "{entry.json()}")
+      monday = entries.filter(entry => entry.contains("monday"))
+      expect entries.filter(entry => entry.contains(`"date"`))
+        == monday.map(entry => entry.replace(`"day":"monday"`, `"date":"2027-07-05"`))
+    },
+  )
 }
 
 test "a refused calendar exits with 1, and nothing is printed or written" with scenarios {
@@ -447,7 +449,7 @@ test "a refused calendar exits with 1, and nothing is printed or written" with s
       "calendar line 3: date: line 2 has 2027-08-06 for the same offices",
     ),
   )
-  with_calendar(rows, () => {
+  with_catalog(resort, calendar_rows: rows, () => {
     expect run_command("catalog.csv --calendar calendar.csv --out line")
       == CommandResult { exit_code: 1, stderr: "phone-menus: {problem}\n" }
     expect read_file("line/schedule.json") is none
@@ -455,9 +457,9 @@ test "a refused calendar exits with 1, and nothing is printed or written" with s
 }
 
 test "a calendar that can't be read exits with 2" with scenarios {
-  with_town(() => {
+  with_catalog(town, () => {
     write_file("latin1.csv", [0xe9])
-    result = run_command("town.csv --calendar {each("missing.csv", "latin1.csv")}")
+    result = run_command("catalog.csv --calendar {each("missing.csv", "latin1.csv")}")
     expect result.exit_code == 2 and result.stdout.is_empty()
   })
 }
@@ -471,7 +473,7 @@ test "--at says how each call ends at that moment" with scenarios {
     ("2027-08-06 11:00", "transfer 555-0101", "transfer 555-0199", june_message),
     ("2027-12-24 09:00", "transfer 555-0101", "transfer 555-0102", june_message),
   )
-  with_calendar(holidays, () => {
+  with_catalog(resort, calendar_rows: holidays, () => {
     expect run_command("catalog.csv --calendar calendar.csv --at '{at}'") == CommandResult {
       stdout: """
         1 | potholes | {holes}
@@ -486,12 +488,12 @@ test "--at says how each call ends at that moment" with scenarios {
 }
 
 test "--at needs no calendar, and doesn't affect the files" with scenarios {
-  with_town(() => {
-    result = run_command("town.csv --at '2027-07-05 17:00' --out checked")
+  with_catalog(town, () => {
+    result = run_command("catalog.csv --at '2027-07-05 17:00' --out checked")
     expect result.stdout.lines().map(line => line.cut_last('|').1 else "")
       == [" transfer 555-0199", " voicemail 7102", " message Report it online.", " voicemail 7100"]
 
-    expect run_command("town.csv --out line").exit_code == 0
+    expect run_command("catalog.csv --out line").exit_code == 0
     for name in ["schedule.json", "script.txt", "chart.html", "flows/period-03.json"] {
       expect read_file("checked/{name}") == (read_file("line/{name}") else panic("no {name}"))
     }
@@ -506,7 +508,7 @@ test "a bad --at exits with 2" with scenarios {
     "2027-07-05 1:00",
     "2027-07-05 10:00:30",
   )
-  with_calendar(holidays, () => {
+  with_catalog(resort, calendar_rows: holidays, () => {
     result = run_command("catalog.csv --calendar calendar.csv --at '{at}'")
     expect result.exit_code == 2 and result.stdout.is_empty()
   })
@@ -524,10 +526,6 @@ const village = """
   """
 
 fn village_with_desk_at(pin: Str) -> Text { village.replace("0100,always,,", "0100,always,,{pin}") }
-
-fn with_catalog(catalog: Str, scene: fn()) {
-  scenarios.run(main, autostart: false, files: [("catalog.csv", catalog.bytes)], scene)
-}
 
 test "--operator puts a service on 0 of every menu, and counts it once" with scenarios {
   (pin, options) = each(("", "--operator desk --out line"), ("0", "--operator DESK"))
@@ -784,8 +782,8 @@ test "a day that ends at 23:59 is a bad row, in a catalog or a calendar" with sc
 const phone_group = 7
 
 test "a folder that another group was given is refused, with the way to undo that" with scenarios {
-  with_town(() => {
-    expect run_command("town.csv --out 'our line'").exit_code == 0
+  with_catalog(town, () => {
+    expect run_command("catalog.csv --out 'our line'").exit_code == 0
     before = read_file("our line/schedule.json")
     file_details.chown("our line", none, phone_group)
     file_details.chmod("our line", 0o750)
@@ -800,9 +798,9 @@ test "a folder that another group was given is refused, with the way to undo tha
 
 test "whoever has access, a folder is replaced, or else is once the message has been followed"
     with scenarios {
-  with_town(() => {
+  with_catalog(town, () => {
     write_file("phones/notes.txt", "mine")
-    expect run_command("town.csv --out phones/line").exit_code == 0
+    expect run_command("catalog.csv --out phones/line").exit_code == 0
     file_details.chown("phones", none, phone_group)
     file_details.chmod("phones", each(0o750, 0o2750))
     file_details.chown("phones/line", none, each(0, phone_group))
@@ -828,13 +826,13 @@ fn has_begun_to_write() -> Bool {
 
 test "a file that arrives once a rerun has begun to write is kept, and the run is refused"
     with scenarios {
-  with_town(() => {
-    expect run_command("town.csv --out line").exit_code == 0
+  with_catalog(town, () => {
+    expect run_command("catalog.csv --out line").exit_code == 0
     for operation in 1..1000 {
       (result, has_arrived) = sim.pause_at_file_operation(
         operation,
         1m,
-        () => run_command("town.csv --out line"),
+        () => run_command("catalog.csv --out line"),
         _ => {
           if not has_begun_to_write() { return false }
           write_file("line/greeting.wav", "mine")
@@ -868,8 +866,8 @@ const max_operations = 600
 test "a file of mine is kept whenever it arrives, but for the instant of the swap" with scenarios {
   name = each("greeting.wav", "flows/greeting.wav")
   operation = each(1..=max_operations)
-  with_town(() => {
-    expect run_command("town.csv --out line").exit_code == 0
+  with_catalog(town, () => {
+    expect run_command("catalog.csv --out line").exit_code == 0
     before = read_file("line/schedule.json")
     write_town_with_no_night_crew()
     (result, progress) = sim.pause_at_file_operation(
@@ -898,11 +896,11 @@ test "a file of mine is kept whenever it arrives, but for the instant of the swa
 test "the folder can have any name that the disk allows, and its parent needn't be readable"
     with scenarios {
   name = each("línea\\1", "x".repeat(238), "x".repeat(239), "x".repeat(255))
-  with_town(() => {
+  with_catalog(town, () => {
     io.make_folders("phones")
     file_details.chmod("phones", each(0o700, 0o300))
     for _ in 0..2 {
-      expect run_command("town.csv --out 'phones/{name}'").exit_code == 0
+      expect run_command("catalog.csv --out 'phones/{name}'").exit_code == 0
     }
   })
 }
