@@ -1,287 +1,237 @@
-// Calls the line through its written files, as a phone system would, and compares each call with a
-// plain model of the catalog. This covers the reading and writing on either side of what's proved.
-import json
-import ./catalog { Refusal }
-import ./drawn_calendar { Rows, Today, Year, dates, open_offices }
-import ./drawn_catalog { Drawing, Outcome, days }
-import ./heard_hours { minutes_heard }
-import ./phone_system {
-  Call, contents, dated_schedule, dial_every_key, schedule, stretches_on, words, written_files,
+// Saves the folder through the command, on a simulated disk.
+import file_details
+import server/scenarios {
+  CommandResult, check_all_or_nothing, check_concurrent, main_host, read_file, run_command,
+  start_command, write_file,
 }
-import ./plan { ChoiceLimit }
+import sim
+import ./main { with_catalog }
+import ./samples { town }
 
-fn expected_action(outcome: Outcome) -> Text {
-  match outcome {
-    :staff(row) => "\{\"transfer\":\"10{row}\"\}"
-    :voicemail(row) => "\{\"voicemail\":\"70{row}\"\}"
-    :message(_) => `"hang_up"`
-    :no_fallback(_) | :circle(_) => panic("the dead ends were mended")
-  }
+fn write_town_with_no_night_crew() {
+  write_file("cut.csv", town.replace("Mon-Fri 5pm-11pm", "closed"))
 }
 
-// Returns the offices that are open while each flow answers, and expects them never to differ.
-fn open_offices_by_flow(drawing: Drawing, written: [File]) -> Map<Text, Int> {
-  open = drawing.open_offices()
-  var by_flow = Map<Text, Int>()
-  for stretch in schedule(written) {
-    first = by_flow.get_or_insert(stretch.flow, open[stretch.start])
-    expect open[stretch.start..stretch.end].all(offices => offices == first)
-  }
+test "a later run leaves no stale flow, and a refused one changes nothing" with scenarios {
+  with_catalog(town, () => {
+    expect run_command("catalog.csv --out line").exit_code == 0
+    before = read_file("line/schedule.json")
+    write_file("bad.csv", town.replace("voicemail 7199", ""))
+    expect run_command("bad.csv --out line").exit_code == 1
+    expect read_file("line/schedule.json") == before
 
-  by_flow
+    write_town_with_no_night_crew()
+    expect run_command("cut.csv --out line").exit_code == 0
+    expect read_file("line/flows/period-02.json") is not none
+    expect read_file("line/flows/period-03.json") is none
+  })
 }
 
-fn call_about(calls: [Call], row: Int) -> Call {
-  calls.first_where(call => call.id == "s{row}") else panic("s{row} can't be reached")
-}
-
-test "every call ends as the catalog says, by the same keys all week" (
-  drawn: Drawing,
-  limit: ChoiceLimit,
-) {
-  drawing = drawn.without_dead_ends()
-  written = written_files(drawing.csv(limit), limit)
-
-  // A service's keys are its pin, or else the ones that it has in the first flow.
-  var keys = Map<Int, Text>()
-  for row, pin in drawing.pins(limit) { keys[row] = pin.map(key => key.symbol).join(" ") }
-
-  for name, open in open_offices_by_flow(drawing, written) {
-    calls = dial_every_key(json.parse(contents(written, name)), limit)
-    expect calls.size == drawing.services().size
-    for row in drawing.services() {
-      call = call_about(calls, row)
-      expect call.label == "label {row}"
-      expect call.topic is none or call.topic?.label == drawing.rows[row].topic_name()
-      expect call.keys == keys.get_or_insert(row, call.keys)
-      expect call.then == expected_action(drawing.outcome(row, open))
+test "the folder can have any name that the disk allows, and its parent needn't be readable"
+    with scenarios {
+  name = each("línea\\1", "x".repeat(238), "x".repeat(239), "x".repeat(255))
+  with_catalog(town, () => {
+    io.make_folders("phones")
+    file_details.chmod("phones", each(0o700, 0o300))
+    for _ in 0..2 {
+      expect run_command("catalog.csv --out 'phones/{name}'").exit_code == 0
     }
-  }
+  })
 }
 
-// Returns how the menu should offer the row's service, and the last thing that its caller hears.
-fn expected_words(row: Int, outcome: Outcome) -> (Text, Text) {
-  match outcome {
-    :staff(at) if at == row => ("For", "Please hold while we connect you.")
-    :staff(_) =>
-      ("For after-hours help with", "Please hold while we connect you to someone who can help.")
-    :voicemail(_) =>
-      ("To leave a message about", "Please leave your name, number and message after the tone.")
-    :message(at) => ("For recorded information about", "Message {at}.")
-    :no_fallback(_) | :circle(_) => panic("the dead ends were mended")
-  }
+test "a run that can't print its menus leaves the files as they were" with scenarios {
+  with_catalog(town, () => {
+    expect run_command("catalog.csv --out line").exit_code == 0
+    before = read_file("line/schedule.json")
+    write_town_with_no_night_crew()
+    process = start_command("cut.csv --out line", has_piped_output: true)
+    process.close_output()
+    expect process.wait_for_exit(1m) == 2
+    expect read_file("line/schedule.json") == before
+  })
 }
 
-test "what a caller is told is what happens" (drawn: Drawing, limit: ChoiceLimit) {
-  drawing = drawn.without_dead_ends()
-  written = written_files(drawing.csv(limit), limit)
-  var spoken_hours = Set<(Int, Text)>()
-  for name, open in open_offices_by_flow(drawing, written) {
-    flow = json.parse(contents(written, name))
-    calls = dial_every_key(flow, limit)
-    var closed = 0
-    for row in drawing.services() {
-      call = call_about(calls, row)
-      outcome = drawing.outcome(row, open)
-      (promise, last_words) = expected_words(row, outcome)
-      expect call.offer.starts_with("{promise} label {row},")
-      if outcome == :staff(row) {
-        expect call.said == [last_words]
-        continue
-      }
+test "whatever fails, the folder is all old or all new" with scenarios {
+  with_catalog(town, () => {
+    expect run_command("catalog.csv --out line").exit_code == 0
+    write_town_with_no_night_crew()
+    check_all_or_nothing("cut.csv --out line")
+  })
+}
 
-      closed += 1
-      var expected: List<Text> = ["That office is closed right now.", last_words]
-      if not drawing.rows[row].is_never_open() {
-        expected.insert(1, call.said[1])
-        _ = spoken_hours.add((row, call.said[1]))
-      }
+test "two runs at once don't mix their files" with scenarios {
+  with_catalog(town, () => {
+    write_town_with_no_night_crew()
+    check_concurrent("catalog.csv --out line", "cut.csv --out line", busy: ["busy"])
+  })
+}
 
-      expect call.said == expected
+test "a folder that holds someone's file is left alone" with scenarios {
+  with_catalog(town, () => {
+    expect run_command("catalog.csv --out line").exit_code == 0
+    name = each("greeting.wav", ".notes", "flows/period-01.json.bak", "flows/period-1.json")
+    write_file("line/{name}", "mine")
+    result = run_command("catalog.csv --out line")
+    expect result.exit_code == 2 and result.stderr.contains(name)
+    expect read_file("line/{name}") == "mine"
+
+    write_file("other/schedule.json", "mine")
+    expect run_command("catalog.csv --out other").exit_code == 2
+    expect read_file("other/schedule.json") == "mine"
+  })
+}
+
+test "a folder of someone's is left alone, even if it has the name of a flow" with scenarios {
+  with_catalog(town, () => {
+    expect run_command("catalog.csv --out line").exit_code == 0
+    folder = each("clips", "flows/old", "flows/period-09.json")
+    write_file("line/{folder}/hello.wav", "mine")
+    result = run_command("catalog.csv --out line")
+    expect result.exit_code == 2 and result.stderr.contains(folder)
+    expect read_file("line/{folder}/hello.wav") == "mine"
+  })
+}
+
+test "the menus are printed even if the folder is refused" with scenarios {
+  catalog = """
+    id,topic,label,calls,phone,hours,fallback,pin
+    holes,streets,potholes,300,555-0101,always,,
+    """
+  with_catalog(catalog, () => {
+    write_file("line/greeting.wav", "mine")
+    expect run_command("catalog.csv --out line") == CommandResult {
+      exit_code: 2,
+      stdout: """
+        Keys  Choice    Calls   Wait
+        1     potholes    300  3.6 s
+
+        1 service in 1 menu. The average wait is 3.6 s.
+
+        """,
+      stderr: "phone-menus: can't write line: it holds greeting.wav, which would be lost\n",
     }
 
-    var greeting: List<Text> = ["Hello."]
-    if closed == calls.size { greeting.push("Our offices are closed right now.") }
-    if 0 < closed < calls.size { greeting.push("Some of our offices are closed right now.") }
-    expect words(flow.at("greeting")) == greeting
-  }
-
-  // Whoever calls back at a time that they were told finds the office open, and at no other.
-  for (row, sentence) in spoken_hours {
-    hours = sentence.strip_prefix("It's open ")?.strip_suffix(".") else panic("not opening hours")
-    expect minutes_heard(hours) == drawing.rows[row].open_minutes()
-  }
+    expect read_file("line/greeting.wav") == "mine"
+  })
 }
 
-// Describes the first call that has nowhere to go, given who is open at each minute of these days.
-fn first_dead_end(drawing: Drawing, open_by_minute: [Int], day_names: [Text]) -> Text? {
-  var seen = Set<Int>()
-  for minute, open in open_by_minute {
-    if not seen.add(open) { continue }
-    for row in drawing.services() {
-      why = match drawing.outcome(row, open) {
-        :no_fallback(at) => "\"s{at}\" is closed and has no fallback"
-        :circle(_) => "its fallbacks go in a circle of closed offices"
-        else => continue
-      }
+test "a file is never replaced by the folder" with scenarios {
+  with_catalog(town, () => {
+    expect run_command("catalog.csv --out catalog.csv").exit_code == 2
+    expect read_file("catalog.csv") == town
+  })
+}
 
-      time = "{(minute % 1440 / 60).zero_pad(2)}:{(minute % 60).zero_pad(2)}"
-      when = "{day_names[minute / 1440]} {time}"
-      return "a call about \"label {row}\" on {when} has nowhere to go: {why}"
+fn has_begun_to_write() -> Bool {
+  main_host().edit_disk(disk => disk.files.count((path, _) => path.ends_with("/script.txt")) == 2)
+}
+
+test "a file that arrives once a rerun has begun to write is kept, and the run is refused"
+    with scenarios {
+  with_catalog(town, () => {
+    expect run_command("catalog.csv --out line").exit_code == 0
+    for operation in 1..1000 {
+      (result, has_arrived) = sim.pause_at_file_operation(
+        operation,
+        1m,
+        () => run_command("catalog.csv --out line"),
+        _ => {
+          if not has_begun_to_write() { return false }
+          write_file("line/greeting.wav", "mine")
+          true
+        },
+      )
+      if has_arrived == false { continue }
+
+      expect result.exit_code == 2
+      break
     }
-  }
 
-  none
+    expect read_file("line/greeting.wav") == "mine"
+  })
 }
 
-test "a catalog is refused just when a call has nowhere to go, and names the first" (
-  drawing: Drawing,
-  limit: ChoiceLimit,
-) {
-  day_names = days.map(day => "{day[..1].upper_ascii()}{day[1..3]}")
-  match first_dead_end(drawing, drawing.open_offices(), day_names) {
-    some(problem) =>
-      expect written_files(drawing.csv(limit), limit) fails Refusal(e) and e.problems == [problem]
-    none => expect written_files(drawing.csv(limit), limit) succeeds
-  }
+// Whether all five new files would outlast a power cut, in the folder beside the old one.
+fn are_new_files_on_disk() -> Bool {
+  io.sync(".")
+  main_host().edit_disk(disk => {
+    var after_cut = disk.at_snapshot()
+    after_cut.restart(0)
+    after_cut.files.count((path, bytes) => path.starts_with(".partial") and bytes.size > 0) == 5
+  })
 }
 
-test "a calendar is refused just when a call has nowhere to go, and names the first" (
-  drawn: Drawing,
-  rows: Rows,
-) {
-  year = Year.of(drawn.without_dead_ends(), rows)
-  catalog = year.drawing.csv(5)
-  match first_dead_end(year.drawing, year.open_offices(), dates) {
-    some(problem) =>
-      expect written_files(catalog, 5, year.csv_rows()) fails Refusal(e) and e.problems == [problem]
-    none => expect written_files(catalog, 5, year.csv_rows()) succeeds
-  }
-}
+type Progress = writing | swapping | swapped
 
-// `said` is what a closed office's caller hears before the last words.
-fn expect_hours_of_today(said: [Text], today: Today, row: drawn_catalog.Row) {
-  expect said[0] == "That office is closed right now."
-  if today.changed_for is none and row.is_never_open() {
-    expect said.size == 1
-    return
-  }
+const max_operations = 600
 
-  expect said.size == 2
-  match today.changed_for {
-    none => {
-      hours = said[1].strip_prefix("It's open ")?.strip_suffix(".") else panic("not weekly hours")
-      expect minutes_heard(hours) == row.open_minutes()
+test "a file of mine is kept whenever it arrives, but for the instant of the swap" with scenarios {
+  name = each("greeting.wav", "flows/greeting.wav")
+  operation = each(1..=max_operations)
+  with_catalog(town, () => {
+    expect run_command("catalog.csv --out line").exit_code == 0
+    before = read_file("line/schedule.json")
+    write_town_with_no_night_crew()
+    (result, progress) = sim.pause_at_file_operation(
+      operation,
+      1m,
+      () => run_command("cut.csv --out line"),
+      _ => {
+        write_file("line/{name}", "mine")
+        if read_file("line/schedule.json") != before { return Progress.swapped }
+        if are_new_files_on_disk() { Progress.swapping } else { Progress.writing }
+      },
+    )
+
+    if operation == max_operations { expect progress is none }  // So none was left out.
+
+    is_kept = read_file("line/{name}") == "mine"
+    if progress == :swapped { expect result.exit_code == 0 and is_kept }
+    if progress == :writing or result.exit_code != 0 {
+      expect result.stderr
+        == "phone-menus: can't write line: it holds {name}, which would be lost\n"
+      expect result.exit_code == 2 and is_kept and read_file("line/schedule.json") == before
     }
-    some(name) if today.is_open.has(true) => {
-      times = said[1].strip_prefix("For {name}, it's open today ")?.strip_suffix(".")
-        else panic("not today's hours")
-      expect minutes_heard("Monday {times}") == today.is_open + List.filled(6 * 1440, false)
-    }
-    some(name) => expect said[1] == "It's closed today for {name}."
-  }
+  })
 }
 
-test "on every date, each call ends as the calendar says, and its caller is told the truth" (
-  drawn: Drawing,
-  rows: Rows,
-) {
-  year = Year.without_dead_ends(drawn, rows)
-  drawing = year.drawing
-  written = written_files(drawing.csv(5), 5, year.csv_rows())
-  usual_calls = dial_every_key(json.parse(contents(written, "flows/period-01.json")), 5)
-  var changed_dates = List<Text>()
-  for day, date in dates {
-    everyone = year.everyone_today(day)
-    if everyone.any(today => today.changed_for is not none) { changed_dates.push(date) }
+const phone_group = 7
 
-    open_by_minute = open_offices(everyone)
-    for stretch in stretches_on(written, date, day % 7) {
-      calls = dial_every_key(json.parse(contents(written, stretch.flow)), 5)
-      expect calls.map(call => "{call.keys} {call.id}")
-        == usual_calls.map(call => "{call.keys} {call.id}")
-      for open in Set.of(open_by_minute[stretch.start..stretch.end]) {
-        for row in drawing.services() {
-          call = call_about(calls, row)
-          outcome = drawing.outcome(row, open)
-          (promise, last_words) = expected_words(row, outcome)
-          expect call.then == expected_action(outcome) and call.said.last() == last_words
-          expect call.offer.starts_with("{promise} label {row},")
-          if outcome == :staff(row) { continue }
-
-          expect_hours_of_today(call.said[..call.said.size - 1], everyone[row], drawing.rows[row])
-        }
-      }
-    }
-  }
-
-  expect dated_schedule(written).keys() == changed_dates
+test "a folder that another group was given is refused, with the way to undo that" with scenarios {
+  with_catalog(town, () => {
+    expect run_command("catalog.csv --out 'our line'").exit_code == 0
+    before = read_file("our line/schedule.json")
+    file_details.chown("our line", none, phone_group)
+    file_details.chmod("our line", 0o750)
+    write_town_with_no_night_crew()
+    result = run_command("cut.csv --out 'our line'")
+    expect result.exit_code == 2 and read_file("our line/schedule.json") == before
+    expect result.stderr
+      == "phone-menus: can't write our line: its group, 7, has permissions of its own, which would "
+        + "be lost. Undo that with: chgrp -R 0 'our line' (README.md says how to share the files)\n"
+  })
 }
 
-test "a calendar keeps the week's files, and adds just the flows that its dates lack" (
-  drawn: Drawing,
-  rows: Rows,
-  limit: ChoiceLimit,
-) {
-  year = Year.without_dead_ends(drawn, rows)
-  weekly = written_files(year.drawing.csv(limit), limit)
-  written = written_files(year.drawing.csv(limit), limit, year.csv_rows())
-  expect schedule(written) == schedule(weekly)
+test "whoever has access, a folder is replaced, or else is once the message has been followed"
+    with scenarios {
+  with_catalog(town, () => {
+    write_file("phones/notes.txt", "mine")
+    expect run_command("catalog.csv --out phones/line").exit_code == 0
+    file_details.chown("phones", none, phone_group)
+    file_details.chmod("phones", each(0o750, 0o2750))
+    file_details.chown("phones/line", none, each(0, phone_group))
+    file_details.chmod("phones/line", each(0o700, 0o705, 0o750, 0o755, 0o2775))
 
-  var flows = weekly.filter(file => file.name.starts_with("flows/"))
-  for _, stretches in dated_schedule(written) {
-    for stretch in stretches {
-      if flows.any(file => file.name == stretch.flow) { continue }
-
-      added = contents(written, stretch.flow)
-      expect stretch.flow == "flows/period-{(flows.size + 1).zero_pad(2)}.json"
-      expect not flows.any(file => file.contents == added)
-      flows.push(File { name: stretch.flow, contents: added })
+    write_town_with_no_night_crew()
+    rerun = "cut.csv --out {each("phones/line", "phones/line/")}"
+    result = run_command(rerun)
+    if result.exit_code != 0 {
+      expect result.exit_code == 2 and read_file("phones/line/flows/period-03.json") is not none
+      advice = result.stderr.cut_text("chgrp -R ").1 else panic("no advice in {result.stderr}")
+      file_details.chown("phones/line", none, advice.cut(' ').0.to_int())
+      expect run_command(rerun).exit_code == 0
     }
-  }
 
-  expect written.filter(file => file.name.starts_with("flows/")) == flows
-}
-
-// Two choices are refused for all but the smallest catalogs, which layout.tests tries.
-type RoomyLimit = Int where 3 <= it <= 9
-
-test "on every date, 0 does in every menu what it does on the main menu" (
-  drawn: Drawing,
-  rows: Rows,
-  limit: RoomyLimit,
-  chosen: u8,
-) {
-  year = Year.without_dead_ends(drawn, rows)
-  drawing = year.drawing
-  position = chosen % drawing.services().size
-  operator = drawing.services()[position]
-  written = written_files(drawing.csv(limit, operator), limit, year.csv_rows(), position)
-  pins = drawing.pins(limit, operator)
-  for day, date in dates {
-    open_by_minute = open_offices(year.everyone_today(day))
-    for stretch in stretches_on(written, date, day % 7) {
-      flow = json.parse(contents(written, stretch.flow))
-      calls = dial_every_key(flow, limit)
-      on_main_menu = calls.first_where(call => call.keys == "0") else panic("there's no 0")
-      expect on_main_menu.id == "s{operator}"
-
-      zeros = calls.filter(call => call.keys.ends_with("0"))
-      expect zeros.size == flow.at("menus").items().count()
-      expect zeros.all(call => Call { ..call, keys: "0", topic: none } == on_main_menu)
-      expect calls.size - zeros.size == drawing.services().size - 1
-      for row, pin in pins {
-        expect call_about(calls, row).keys == pin.map(key => key.symbol).join(" ")
-      }
-
-      for open in Set.of(open_by_minute[stretch.start..stretch.end]) {
-        for row in drawing.services() {
-          call = call_about(calls, row)
-          outcome = drawing.outcome(row, open)
-          expect call.then == expected_action(outcome)
-          expect call.offer.starts_with("{expected_words(row, outcome).0} label {row},")
-        }
-      }
-    }
-  }
+    expect read_file("phones/line/flows/period-03.json") is none
+  })
 }
