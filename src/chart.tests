@@ -4,6 +4,7 @@ import ./heard_hours { minutes_heard }
 import ./phone_system { contents, dial_every_key, minutes, schedule, written_files }
 import ./output_folder { File }
 import ./plan { ChoiceLimit }
+import ./samples { city }
 
 const town = """
   id,topic,label,calls,phone,hours,fallback,pin
@@ -102,8 +103,6 @@ fn expect_keys_of_every_flow(written: [File], limit: Int) {
 test "the chart's keys are those of every flow" (drawn: Drawing, limit: ChoiceLimit) {
   expect_keys_of_every_flow(written_files(drawn.without_dead_ends().csv(limit), limit), limit)
 }
-
-const city: Str = embed "../examples/city.csv"
 
 test "the sample city's chart has the keys of every flow" {
   limit: ChoiceLimit = each(3, 5, 9)

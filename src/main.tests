@@ -1,8 +1,7 @@
 // These tests run the real main on a simulated machine.
 import json
 import server/scenarios { CommandResult, read_file, run_command, write_file }
-import ./phone_system { dial_every_key }
-import ./samples { town }
+import ./samples { permits_open, resort, town }
 
 // Plays the scene on a machine that has catalog.csv, and calendar.csv if its rows are given.
 pub fn with_catalog(catalog: Str, calendar_rows: Str? = none, scene: fn()) {
@@ -10,101 +9,6 @@ pub fn with_catalog(catalog: Str, calendar_rows: Str? = none, scene: fn()) {
   var files: List<(Str, [u8])> = [("catalog.csv", catalog.bytes)]
   if calendar_rows is not none { files.push(("calendar.csv", calendar.bytes)) }
   scenarios.run(main, autostart: false, files: files, scene)
-}
-
-test "the menus are printed with each service's wait" with scenarios {
-  with_catalog(town, () => {
-    expect run_command("catalog.csv --max-choices 3 --words-per-minute 60") == CommandResult {
-      stdout: """
-        Keys  Choice                   Calls    Wait
-        1     streets
-        1 1     a broken street light    300  15.0 s
-        1 2     a missing street sign    290  22.0 s
-        1 3     a hole in the road       320  30.0 s
-        0     an operator                900  11.0 s
-
-        4 services in 2 menus. The average wait is 16.8 s.
-
-        """,
-    }
-  })
-}
-
-test "a menu that's too long goes on after the pound key" with scenarios {
-  catalog = """
-    id,topic,label,calls,phone,hours,fallback,pin
-    noise,nuisances,noise,100,555-0104,always,,
-    holes,streets,potholes,400,555-0101,always,,
-    rats,pests,rats,200,555-0103,always,,
-    leaks,water,leaks,300,555-0102,always,,
-    """
-  with_catalog(catalog, () => {
-    expect run_command("catalog.csv --max-choices 3 --words-per-minute 60") == CommandResult {
-      stdout: """
-        Keys  Choice    Calls    Wait
-        1     potholes    400   6.0 s
-        2     leaks       300  10.0 s
-        # 1   rats        200  21.0 s
-        # 2   noise       100  25.0 s
-
-        4 services in 2 menus. The average wait is 12.1 s.
-
-        """,
-    }
-  })
-}
-
-test "a spreadsheet's export with no calls has no average wait" with scenarios {
-  catalog = "Notes;Pin;Label;ID;Topic;Calls;Phone;Hours;Fallback\r\n"
-    + "new;2;  street   lights ;lights;streets;0;555-0102;always;\r\n"
-    + ";;;;;;;;\r\n"
-    + ";1;leaks;leaks;water;0;555-0101;always;\r\n"
-  with_catalog(catalog, () => {
-    expect run_command("catalog.csv") == CommandResult {
-      stdout: """
-        Keys  Choice         Calls   Wait
-        1     leaks              0  3.6 s
-        2     street lights      0  5.6 s
-
-        2 services in 1 menu.
-
-        """,
-    }
-  })
-}
-
-test "a pin can give a topic a menu of one service" with scenarios {
-  catalog = """
-    id,topic,label,calls,phone,hours,fallback,pin
-    holes,streets,potholes,300,555-0101,always,,1 1
-    snow,streets,snow,100,555-0102,always,,2
-    """
-  with_catalog(catalog, () => {
-    expect run_command("catalog.csv") == CommandResult {
-      stdout: """
-        Keys  Choice      Calls   Wait
-        1     streets
-        1 1     potholes    300  7.2 s
-        2     snow          100  5.2 s
-
-        2 services in 2 menus. The average wait is 6.7 s.
-
-        """,
-      stderr: "phone-menus: warning: the pins put \"snow\" after \"streets\", "
-        + "where its callers may look for it\n",
-    }
-  })
-}
-
-test "a pin that hides a service behind its topic is kept, with a warning" with scenarios {
-  with_catalog(town, () => {
-    write_file("pins.csv", town.replace("night,\n", "night,1 1\n").replace("7102,", "7102,2"))
-    result = run_command("pins.csv")
-    expect result.exit_code == 0 and result.stdout.contains("\n2     a hole in the road")
-    expect result.stderr
-      == "phone-menus: warning: the pins put \"a hole in the road\" after "
-        + "\"streets\", where its callers may look for it\n"
-  })
 }
 
 test "a wrong catalog exits with 1, and lists its problems" with scenarios {
@@ -176,152 +80,6 @@ test "a missing file or a wrong option exits with 2" with scenarios {
 
 pub fn read_json(path: Str) -> json.Doc { json.parse(read_file(path) else panic("no {path}")) }
 
-test "the schedule names a flow file for each time of the week" with scenarios {
-  with_catalog(town, () => {
-    expect run_command("catalog.csv --out line").exit_code == 0
-    schedule = read_json("line/schedule.json")
-    expect schedule.root().item(2).json()
-      == `{"day":"monday","from":"17:00","until":"23:00","flow":"flows/period-03.json"}`
-
-    evening = read_json("line/flows/period-03.json")
-    expect evening.at("menus").item(0).at("choices").item(0).json()
-      == `{"key":"1","label":"streets","next":{"menu":1}}`
-    expect evening.at("services").items().map(service => service.at("then").json())
-      == [`{"transfer":"555-0199"}`, `{"voicemail":"7102"}`, `"hang_up"`, `{"voicemail":"7100"}`]
-  })
-}
-
-const city: Str = embed "../examples/city.csv"
-
-// Staff publish the printed keys, and copy them into `pin`.
-test "the printed keys are those of the written flows" with scenarios {
-  with_catalog(town, () => {
-    write_file("city.csv", city)
-    (option, limit) = each(("", 5), ("--max-choices 3", 3))
-    report = run_command("city.csv --out line {option}").stdout
-    printed = report.lines().map(line => {
-      line.split_text("  ").filter(cell => not cell.is_blank()).map(cell => "{cell.trim()}")
-    })
-
-    services = printed[1..].filter(cells => cells.size == 4).map(cells => cells[..2].join("|"))
-    calls = dial_every_key(read_json("line/flows/period-01.json"), limit)
-    expect calls.size == 60 and services == calls.map(call => "{call.keys}|{call.label}")
-  })
-}
-
-test "the script has each clip that a flow plays, once, and no other" with scenarios {
-  with_catalog(town, () => {
-    expect run_command("catalog.csv --out line --greeting Hello.").exit_code == 0
-    var played = Set<Text>()
-    for period in 1..=3 {
-      flow = read_json("line/flows/period-0{period}.json")
-      var prompts = flow.at("greeting").items().list()
-      for part in flow.at("menus").items().list() + flow.at("services").items().list() {
-        prompts.extend(part.at("say").items().list())
-      }
-
-      for prompt in prompts {
-        _ = played.add("{prompt.at("clip").text()}  {prompt.at("text").text()}")
-      }
-    }
-
-    script = read_file("line/script.txt") else ""
-    clips = script.lines().filter(line => line.contains("  ")).map(line => "{line}")
-    expect clips.sorted() == played.keys().sorted()
-    expect clips[0].ends_with("  Hello.") and script.contains("these {played.size} lines")
-  })
-}
-
-// Such as one that's given as --greeting "$(cat greeting.txt)".
-test "a greeting of several lines is one line of the script" with scenarios {
-  with_catalog(town, () => {
-    line_break = each("\n", "\r\n", "\n\n  ", "\u{2028}")
-    greeting = "Hello.{line_break}In an emergency, dial 9 1 1.\n"
-    expect run_command("catalog.csv --out line --greeting '{greeting}'").exit_code == 0
-    flow = read_json("line/flows/period-01.json")
-    clip = flow.at("greeting").item(0).at("clip").text()
-    script = read_file("line/script.txt") else ""
-    expect script.contains("\n{clip}  Hello. In an emergency, dial 9 1 1.\n")
-  })
-}
-
-const resort = """
-  id,topic,label,calls,phone,hours,fallback,pin
-  holes,streets,potholes,6200,555-0101,Mon-Fri 8am-5pm,voicemail 7101,
-  signals,streets,a broken signal,1100,555-0102,Mon-Fri 8am-5pm,transfer night,
-  pools,parks,swimming pools,280,555-0103,closed,message Pools open in June.,
-  classes,parks,classes and camps,410,555-0104,Mon-Sat 10am-6pm,voicemail 7104,
-  police,police,the police,2400,555-0105,always,,0
-  night,(fallback only),the night crew,,555-0199,daily 5pm-8am,transfer police,
-
-  """
-
-const holidays = """
-  2027-07-05,Independence Day,all,closed
-  2027-07-05,Independence Day,office pools,10am-4pm
-  2027-08-02 to 2027-08-06,staff training,all,closed
-  2027-08-02 to 2027-08-06,staff training,topic streets,usual
-  2027-08-06,staff training,office signals,closed
-  2027-08-06,staff training,office night,00:00-24:00
-  2027-12-24,Christmas Eve,all,8am-12pm
-
-  """
-
-test "a calendar leaves the report as it was" with scenarios {
-  with_catalog(resort, calendar_rows: holidays, () => {
-    option = each("", "--calendar calendar.csv --out line")
-    expect run_command("catalog.csv {option}") == CommandResult {
-      stdout: """
-        Keys  Choice               Calls    Wait
-        1     potholes             6,200   3.6 s
-        2     a broken signal      1,100   6.0 s
-        3     parks
-        3 1     classes and camps    410  12.0 s
-        3 2     swimming pools       280  14.0 s
-        0     the police           2,400   9.6 s
-
-        5 services in 2 menus. The average wait is 5.9 s.
-
-        """,
-    }
-  })
-}
-
-test "dates follow the week in the schedule, and share their flows" with scenarios {
-  rows = """
-    2027-12-26,a Sunday,topic streets,closed
-    2027-12-19,no crew,office night,5pm-12am
-    2027-07-05 to 2027-07-06,the Fourth,all,closed
-    """
-  with_catalog(resort, calendar_rows: rows, () => {
-    expect run_command("catalog.csv --calendar calendar.csv --out line").exit_code == 0
-    entries = read_json("line/schedule.json").root().items().map(entry => "{entry.json()}")
-    expect entries.filter(entry => not entry.contains(`"day"`)) == [
-      `{"date":"2027-07-05","from":"00:00","until":"24:00","flow":"flows/period-07.json"}`,
-      `{"date":"2027-07-06","from":"00:00","until":"24:00","flow":"flows/period-07.json"}`,
-      `{"date":"2027-12-19","from":"00:00","until":"17:00","flow":"flows/period-05.json"}`,
-      `{"date":"2027-12-19","from":"17:00","until":"24:00","flow":"flows/period-01.json"}`,
-    ]
-    expect read_file("line/flows/period-08.json") is none
-    expect (read_file("line/script.txt") else "").contains("  It's closed today for the Fourth.\n")
-  })
-}
-
-test "a date is scheduled whole, though its only change makes no difference to a call"
-    with scenarios {
-  with_catalog(
-    resort,
-    calendar_rows: "2027-07-05,a drill,office night,12am-8am 11am-12pm 5pm-12am",
-    () => {
-      expect run_command("catalog.csv --calendar calendar.csv --out line").exit_code == 0
-      entries = read_json("line/schedule.json").root().items().map(entry => "{entry.json()}")
-      monday = entries.filter(entry => entry.contains("monday"))
-      expect entries.filter(entry => entry.contains(`"date"`))
-        == monday.map(entry => entry.replace(`"day":"monday"`, `"date":"2027-07-05"`))
-    },
-  )
-}
-
 test "a refused calendar exits with 1, and nothing is printed or written" with scenarios {
   (rows, problem) = each(
     (
@@ -344,56 +102,6 @@ test "a calendar that can't be read exits with 2" with scenarios {
   with_catalog(town, () => {
     write_file("latin1.csv", [0xe9])
     result = run_command("catalog.csv --calendar {each("missing.csv", "latin1.csv")}")
-    expect result.exit_code == 2 and result.stdout.is_empty()
-  })
-}
-
-const june_message = "message Pools open in June."
-
-test "--at says how each call ends at that moment" with scenarios {
-  (at, holes, signals, pools) = each(
-    ("2027-07-05 10:00", "voicemail 7101", "transfer 555-0105", "transfer 555-0103"),
-    ("2027-07-06 00:00", "voicemail 7101", "transfer 555-0199", june_message),
-    ("2027-08-06 11:00", "transfer 555-0101", "transfer 555-0199", june_message),
-    ("2027-12-24 09:00", "transfer 555-0101", "transfer 555-0102", june_message),
-  )
-  with_catalog(resort, calendar_rows: holidays, () => {
-    expect run_command("catalog.csv --calendar calendar.csv --at '{at}'") == CommandResult {
-      stdout: """
-        1 | potholes | {holes}
-        2 | a broken signal | {signals}
-        3 2 | swimming pools | {pools}
-        3 1 | classes and camps | voicemail 7104
-        0 | the police | transfer 555-0105
-
-        """,
-    }
-  })
-}
-
-test "--at needs no calendar, and doesn't affect the files" with scenarios {
-  with_catalog(town, () => {
-    result = run_command("catalog.csv --at '2027-07-05 17:00' --out checked")
-    expect result.stdout.lines().map(line => line.cut_last('|').1 else "")
-      == [" transfer 555-0199", " voicemail 7102", " message Report it online.", " voicemail 7100"]
-
-    expect run_command("catalog.csv --out line").exit_code == 0
-    for name in ["schedule.json", "script.txt", "chart.html", "flows/period-03.json"] {
-      expect read_file("checked/{name}") == (read_file("line/{name}") else panic("no {name}"))
-    }
-  })
-}
-
-test "a bad --at exits with 2" with scenarios {
-  at = each(
-    "2027-02-29 10:00",
-    "2027-07-05",
-    "2027-07-05 24:00",
-    "2027-07-05 1:00",
-    "2027-07-05 10:00:30",
-  )
-  with_catalog(resort, calendar_rows: holidays, () => {
-    result = run_command("catalog.csv --calendar calendar.csv --at '{at}'")
     expect result.exit_code == 2 and result.stdout.is_empty()
   })
 }
@@ -547,13 +255,6 @@ test "an --operator that clashes with a pin or with --max-choices exits with 1" 
     expect result.exit_code == 1 and result.stdout.is_empty()
     expect read_file("line/schedule.json") is none
   })
-}
-
-fn permits_open(hours: Str) -> Text {
-  """
-    id,topic,label,calls,phone,hours,fallback,pin
-    permits,building,permits,100,555-0101,"{hours}",voicemail 7101,
-    """
 }
 
 test "an option that's given twice exits with 2, and nothing else is printed or written"
