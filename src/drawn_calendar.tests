@@ -1,5 +1,6 @@
 // Generated calendars for a generated catalog, and a plain model of who is open on their dates.
 import ./drawn_catalog { Drawing }
+import ./twelve_hour { range_text }
 
 // The first is a Monday. The last is in no row, and so are some of the others.
 pub const dates: List<Text> = [
@@ -76,17 +77,6 @@ fn Row.hours_text(self) -> Text {
   if @stretches() == [(0, 1440)] { return "00:00-24:00" }
 
   @stretches().map(((from, until)) => range_text(from, until)).join(" ")
-}
-
-// Midnight to 23:59 is refused as one range, so it's written as two.
-fn range_text(from: Int, until: Int) -> Text {
-  if (from, until) == (0, 1439) { return "12am-12pm 12pm-11:59pm" }
-
-  "{am_or_pm(from)}-{am_or_pm(until)}"
-}
-
-fn am_or_pm(time: Int) -> Text {
-  "{(time / 60 + 11) % 12 + 1}:{(time % 60).zero_pad(2)}{if time % 1440 < 720 { "am" } else { "pm" }}"
 }
 
 pub fn Year.csv_rows(self) -> Text {

@@ -3,6 +3,7 @@
 import ./catalog { Service }
 import ./keypad { Key }
 import ./pin_model { Place, Wish, can_keep_pins, can_keep_pins_beside_operator }
+import ./twelve_hour { needs_two_ranges, range_text }
 
 type Small = Int where 0 <= it < 7
 type Hour = Int where 0 <= it < 24
@@ -165,12 +166,10 @@ fn Shift.could_lack_pm_after(self, earlier: Shift) -> Bool {
 fn Shift.text(self) -> Text {
   if @opens == @closes { return "00:00-24:00" }
 
-  // Midnight to 23:59 is refused as one range.
-  if (@opens.minutes(), @closes.minutes()) == (0, 1439) { return "12am-12pm 12pm-11:59pm" }
-
   // On the 24-hour clock, a shift from one morning to the next is refused as unclear.
-  is_unclear = @closes.minutes() < @opens.minutes() and @opens.hour < 13
-  if @is_am_or_pm or is_unclear { return "{@opens.am_or_pm()}-{@closes.am_or_pm()}" }
+  (from, until) = (@opens.minutes(), @closes.minutes())
+  is_unclear = until < from and @opens.hour < 13
+  if @is_am_or_pm or is_unclear or needs_two_ranges(from, until) { return range_text(from, until) }
 
   [@opens, @closes].map(time => "{time.hour.zero_pad(2)}:{time.minute.zero_pad(2)}").join("-")
 }
@@ -178,10 +177,6 @@ fn Shift.text(self) -> Text {
 fn Time.of(minute: Int) -> Time { Time { hour: minute / 60 % 24, minute: minute % 60 } }
 
 fn Time.minutes(self) -> Int { @hour * 60 + @minute }
-
-fn Time.am_or_pm(self) -> Text {
-  "{(@hour + 11) % 12 + 1}:{@minute.zero_pad(2)}{if @hour < 12 { "am" } else { "pm" }}"
-}
 
 // Marks the minutes from `opens` on that day until the clock next shows `closes`.
 pub fn mark_open(edit is_open: List<Bool>, day: Int, opens: Int, closes: Int) {

@@ -1,3 +1,5 @@
+import ./twelve_hour { range_text, time_text }
+
 fn at(day: Day, hour: Int, minute: Int = 0) -> Minute { (Int(day) * 24 + hour) * 60 + minute }
 
 fn open_minutes(text: Str) -> Int {
@@ -50,20 +52,8 @@ test "Sunday's night shift runs into Monday" {
 type Start = Int where 0 <= it < 1440
 type Length = Int where 1 <= it < 1440
 
-fn twelve_hour(time: Int) -> Text {
-  half = if time % 1440 < 720 { "am" } else { "pm" }
-  "{(time / 60 + 11) % 12 + 1}:{(time % 60).zero_pad(2)}{half}"
-}
-
-// Midnight to 23:59 is refused as one range, so it's written as two.
-fn range_text(start: Int, length: Int) -> Text {
-  if (start, length) == (0, 1439) { return "12am-12pm 12pm-11:59pm" }
-
-  "{twelve_hour(start)}-{twelve_hour(start + length)}"
-}
-
 test "a shift covers just the minutes from its start" (day: Day, start: Start, length: Length) {
-  hours = parse("{day.short} {range_text(start, length)}")
+  hours = parse("{day.short} {range_text(start, start + length)}")
   first = Int(day) * 1440 + start
   expect hours.is_open(first) and hours.is_open((first + length - 1) % 10_080)
   expect not hours.is_open((first + 10_079) % 10_080)
@@ -71,7 +61,7 @@ test "a shift covers just the minutes from its start" (day: Day, start: Start, l
 }
 
 fn ways_to_write(time: Int) -> List<Text> {
-  [twelve_hour(time), twelve_hour(time).replace(":00", "").upper_ascii(), week.clock_text(time)]
+  [time_text(time), time_text(time).replace(":00", "").upper_ascii(), week.clock_text(time)]
 }
 
 test "a range near midnight is read as written on either clock, but a whole day ends at 24:00" {
@@ -118,7 +108,7 @@ test "hours are read as they were meant or refused, whichever of am and pm are l
   var in_full = "Mon", shortened = "Mon", is_same_on_both_clocks = true
   for i, time in times {
     separator = if i % 2 == 0 { " " } else { "-" }
-    full = twelve_hour(time)
+    full = time_text(time)
     is_morning = 60 <= time % 1440 < 13 * 60
     is_short = is_left_off[i] and (i > 0 or is_morning or not is_left_off[1])
     in_full.add(separator + full)
@@ -150,7 +140,7 @@ test "a day whose hours contradict each other is refused" {
 
 data Span { start: Start, length: Length }
 
-fn Span.text(self) -> Text { range_text(@start, @length) }
+fn Span.text(self) -> Text { range_text(@start, @start + @length) }
 
 fn Span.shares_time_with(self, other: Span) -> Bool {
   max(@start, other.start) < min(@start + @length, other.start + other.length)
