@@ -4,7 +4,7 @@ import time { Date }
 import unicode
 import ./calendar { Calendar, Row, RowHours, Scope }
 import ./catalog { Catalog, Refusal }
-import ./hours
+import ./hours_text
 import ./sheet { BadRow, MissingColumns, Sheet }
 
 const columns: List<Text> = ["date", "name", "offices", "hours"]
@@ -94,7 +94,7 @@ fn read_hours(text: Str) -> RowHours {
   if text.equals_no_case_ascii("usual") { return :usual }
   if text.equals_no_case_ascii("closed") { return :times([]) }
 
-  :times(hours.parse_times(text) catch e { fail BadRow { reason: "hours: {e.reason}" } })
+  :times(hours_text.parse_times(text) catch e { fail BadRow { reason: "hours: {e.reason}" } })
 }
 
 // For each date that the rows have given so far, the line that first gave it to each scope.

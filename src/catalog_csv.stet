@@ -2,7 +2,7 @@
 import csv
 import unicode
 import ./catalog { Calls, Catalog, Fallback, Office, Refusal, Service, refusal }
-import ./hours
+import ./hours_text
 import ./keypad { Key }
 import ./sheet { BadRow, MissingColumns, Sheet }
 import ./wording
@@ -142,7 +142,7 @@ fn read_office(row: Row, names: Names) -> Office {
     id: row.id,
     label: row.label,
     phone: read_number("phone", row.phone),
-    hours: hours.parse(row.hours) catch e { fail BadRow { reason: "hours: {e.reason}" } },
+    hours: hours_text.parse(row.hours) catch e { fail BadRow { reason: "hours: {e.reason}" } },
     fallback: read_fallback(row.fallback, names),
   }
 }

@@ -20,7 +20,7 @@ test "a catalog is read into services and offices" {
   expect found.offices.map(office => office.fallback)
     == [none, :voicemail("7101"), :transfer(0), :message("Call back in May, please.")]
   expect found.offices[1].phone == "555-0101"
-  expect found.offices[1].hours == hours.parse("Mon-Fri 8am-5pm")
+  expect found.offices[1].hours == hours_text.parse("Mon-Fri 8am-5pm")
 }
 
 test "a spreadsheet's export is read, whatever its order and extra columns" {

@@ -1,9 +1,15 @@
-import ./hours
+import ./hours_text
 
 fn offices_open(texts: [Str]) -> List<Office> {
   var offices = List<Office>()
   for text in texts {
-    offices.push(Office { id: "", label: "", phone: "", hours: hours.parse(text), fallback: none })
+    offices.push(Office {
+      id: "",
+      label: "",
+      phone: "",
+      hours: hours_text.parse(text),
+      fallback: none,
+    })
   }
 
   offices

@@ -1,4 +1,4 @@
-import ./hours
+import ./hours_text
 
 expect offer("potholes", :two) == "For potholes, press two."
 expect offer(more_options, :pound) == "For more options, press pound."
@@ -11,7 +11,7 @@ test "a closed office's choice says what the caller will get" {
     == "For recorded information about rats, press one."
 }
 
-fn spoken(text: Str) -> Text? { opening_hours(hours.parse(text)) }
+fn spoken(text: Str) -> Text? { opening_hours(hours_text.parse(text)) }
 
 test spoken {
   "closed"                              => none
@@ -24,7 +24,7 @@ test spoken {
 // For an office that's usually open on Monday mornings.
 fn spoken_today(changed_for: Text?, open_hours: [Int]) -> Text? {
   is_open = List.filled_by(1440, minute => open_hours.has(minute / 60))
-  hours_today(hours.parse("Mon 8am-12pm"), OfficeDay { is_open, changed_for })
+  hours_today(hours_text.parse("Mon 8am-12pm"), OfficeDay { is_open, changed_for })
 }
 
 test "changed hours are spoken in place of the weekly ones" {
