@@ -3,14 +3,18 @@
 import ./hours { Clause, Shift, whole_day }
 import ./week { Day }
 
-// Of the days whose hours are unclear, returns the first on which a reader comes to an overlap.
+// Only an overlap can make a day unclear. So each day is judged once, when a reader would first
+// come to an overlap on it.
 pub fn find_unclear_day(clauses: [Clause]) -> Day? {
-  unclear = Day.all.filter(day => is_unclear_day(clauses.filter(clause => clause.days.has(day))))
+  var judged = List<Day>()
   for i, clause in clauses {
     for earlier in clauses[..i] {
       if not overlaps(clause.shifts, earlier.shifts) { continue }
+
       for day in clause.days {
-        if earlier.days.has(day) and unclear.has(day) { return day }
+        if not earlier.days.has(day) or judged.has(day) { continue }
+        if is_unclear_day(clauses.filter(other => other.days.has(day))) { return day }
+        judged.push(day)
       }
     }
   }
@@ -18,9 +22,7 @@ pub fn find_unclear_day(clauses: [Clause]) -> Day? {
   none
 }
 
-// The clauses that name one day add up. But whoever writes "Mon-Fri 8am-5pm; Fri 8am-12pm" means
-// the second to replace the first, and adding them would send Friday afternoon's callers to an
-// empty office.
+// The clauses that name one day add up, so it's unclear if some seem meant to replace others.
 fn is_unclear_day(clauses: [Clause]) -> Bool {
   for i, clause in clauses {
     // To a clause, the usual hours are those of all the clauses that name a day which it lacks.
@@ -33,25 +35,29 @@ fn is_unclear_day(clauses: [Clause]) -> Bool {
       }
     }
 
-    if seems_to_shorten(clause.shifts + for_same_days, usual) { return true }
+    // Whoever writes "Mon-Fri 8am-5pm; Fri 8am-12pm" means to close early on Fridays.
+    own = clause.shifts + for_same_days
+    if seems_to_shorten(own, usual) { return true }
+
+    // "Sat 8am-5pm; Sat 8am-12pm" has no usual hours, but one clause seems to correct the other.
     if seems_to_shorten(clause.shifts, for_same_days) { return true }
   }
 
   false
 }
 
-fn seems_to_shorten(own: [Shift], usual: [Shift]) -> Bool {
-  not own.has(whole_day) and overlaps(own, usual) and leaves_out(own, usual)
+fn seems_to_shorten(shifts: [Shift], others: [Shift]) -> Bool {
+  not shifts.has(whole_day) and overlaps(shifts, others) and leaves_out(shifts, others)
 }
 
 fn overlaps(shifts: [Shift], others: [Shift]) -> Bool {
   shifts.any(shift => others.any(other => shift.overlap(other) > 0))
 }
 
-// What's left out begins as a usual shift opens, or as one of the day's own ends.
-fn leaves_out(own: [Shift], usual: [Shift]) -> Bool {
-  edges = usual.map(shift => Int(shift.opens)) + own.map(shift => shift.end())
-  edges.any(time => is_within(time, usual) and not is_within(time, own))
+// What's left out begins as one of the others opens, or as one of the shifts ends.
+fn leaves_out(shifts: [Shift], others: [Shift]) -> Bool {
+  edges = others.map(other => Int(other.opens)) + shifts.map(shift => shift.end())
+  edges.any(time => is_within(time, others) and not is_within(time, shifts))
 }
 
 // `time` counts from the start of the day on which the shifts open.

@@ -131,6 +131,19 @@ test "a day whose hours contradict each other is refused" {
   expect parse(text) fails BadHours { .. }
 }
 
+// Returns the day that the refusal names.
+fn refused_day(text: Str) -> Text? {
+  _ = parse(text) catch BadHours(e) { return e.reason.cut(' ').0 }
+  none
+}
+
+test refused_day {
+  "Sat 8am-5pm; Sat 8am-5pm"                       => none
+  "Sat 8am-5pm; Sat 8am-12pm"                      => "Sat"
+  "Mon-Fri 8am-5pm; Fri 8am-12pm; Tue 8am-12pm"    => "Fri"
+  "Mon-Fri 8am-5pm; Tue 8am-7pm; Fri,Wed 8am-12pm" => "Fri"
+}
+
 fn week_of(text: Str) -> List<Bool> {
   hours = parse(text)
   List.filled_by(10_080, minute => hours.is_open(minute))
