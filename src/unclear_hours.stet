@@ -1,7 +1,58 @@
 // Finds hours that can be read, but probably don't say what staff meant. They're refused, since
 // taking them at their word could send callers to an empty office.
 import ./hours { Clause, Shift, whole_day }
-import ./week { Day }
+import ./week { Day, TimeOfDay, minutes_per_day }
+
+pub data WrittenTime { time: TimeOfDay, has_am_or_pm: Bool }
+
+// A range of times as it was written, before it's been checked for slips.
+pub data WrittenRange { from: WrittenTime, until: WrittenTime }
+
+// The shift that the range stands for, if it's taken at its word.
+pub fn WrittenRange.shift(self) -> Shift {
+  Shift { opens: @from.time, closes: if @until.time == 0 { minutes_per_day } else { @until.time } }
+}
+
+// Returns what's wrong with a range that's listed after the `earlier` ones, in words to follow it.
+pub fn find_slip(range: WrittenRange, earlier: [Shift]) -> Text? {
+  if range.ends_as_it_starts() or range.is_a_minute_short_of_a_day() {
+    return "is unclear: for a whole day, write 00:00-24:00"
+  }
+
+  if range.seems_to_lack_pm(earlier.last()) { return "is unclear: write it with am and pm" }
+  if overlaps([range.shift()], earlier) { return "overlaps an earlier time: check each am and pm" }
+
+  none
+}
+
+// 9am-9am could be 24 hours or none.
+fn WrittenRange.ends_as_it_starts(self) -> Bool { @from.time == @until.time }
+
+// 00:00-23:59 probably means a whole day, but a holiday shuts an office that ever closes.
+fn WrittenRange.is_a_minute_short_of_a_day(self) -> Bool {
+  @from.time == 0 and @until.time == minutes_per_day - 1
+}
+
+// Whoever writes 09:00-05:00, 6pm-11:30 or 08:00-12:00 01:00-05:00 has probably left off a pm.
+fn WrittenRange.seems_to_lack_pm(self, previous: Shift?) -> Bool {
+  shift = @shift()
+  is_long = shift.end() - shift.opens > 12 * 60
+  is_out_of_order = previous is some(earlier) and shift.opens < earlier.end()
+  match (@from.notation(), @until.notation()) {
+    (:either, :either) => is_long or is_out_of_order
+    (:either, :twelve_hour) | (:twelve_hour, :either) => is_long
+    else => false
+  }
+}
+
+// Which clock a time was written on: 5pm, 17:00, or 05:00, which could be on either.
+type Notation = twelve_hour | twenty_four_hour | either
+
+fn WrittenTime.notation(self) -> Notation {
+  if @has_am_or_pm { return :twelve_hour }
+
+  if 60 <= @time < 13 * 60 { :either } else { :twenty_four_hour }
+}
 
 // Only an overlap can make a day unclear. So each day is judged once, when a reader would first
 // come to an overlap on it.
