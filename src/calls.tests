@@ -5,7 +5,7 @@ import ./catalog { Refusal }
 import ./drawn_calendar { Rows, Today, Year, dates, open_offices }
 import ./drawn_catalog { Drawing, Outcome, days }
 import ./heard_hours { minutes_heard }
-import ./output_folder { File }
+import ./output_files { File }
 import ./phone_system {
   Call, contents, dated_schedule, dial_every_key, schedule, stretches_on, words, written_files,
 }

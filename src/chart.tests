@@ -2,7 +2,7 @@ import json
 import ./drawn_catalog { Drawing }
 import ./heard_hours { minutes_heard }
 import ./phone_system { contents, dial_every_key, minutes, schedule, written_files }
-import ./output_folder { File }
+import ./output_files { File }
 import ./plan { ChoiceLimit }
 import ./samples { city }
 

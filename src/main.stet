@@ -15,6 +15,7 @@ import ./catalog_csv
 import ./folder_swap
 import ./listening { Pace, WordsPerMinute }
 import ./outline
+import ./output_files
 import ./output_folder
 import ./phone_line { Settings }
 import ./plan { ChoiceLimit }
@@ -95,7 +96,7 @@ fn run(options: Options) {
   })
 
   if options.out is some(out) {
-    output_folder.save(out.path(), output_folder.files(catalog, calendar, line)) catch e {
+    output_folder.save(out.path(), output_files.of(catalog, calendar, line)) catch e {
       fail WriteFailed { reason: "can't write {out.text()}: {e}" }
     }
   }

@@ -4,35 +4,14 @@ import error
 import file_trees
 import io
 import system
-import ./calendar { Calendar }
-import ./catalog { Catalog }
-import ./chart
 import ./flow_files
 import ./folder_swap { find_other_group, flush_new_files }
-import ./phone_line { PhoneLine }
-import ./voice_script
-
-const fixed_names = [flow_files.schedule_name, voice_script.file_name, chart.file_name]
-
-pub data File { name: Text, contents: Text }
+import ./output_files { File }
 
 pub data ForeignEntry { name: Text }
 
 pub ForeignEntry is Shown {
   fn text(self) -> LogLine { "it holds {@name}, which would be lost" }
-}
-
-pub fn files(catalog: Catalog, calendar: Calendar, line: PhoneLine) -> List<File> {
-  var all: List<File> = [
-    File { name: flow_files.schedule_name, contents: flow_files.schedule_json(line) },
-    File { name: voice_script.file_name, contents: voice_script.text(line.flows) },
-    File { name: chart.file_name, contents: chart.html(catalog, calendar, line).into_text() },
-  ]
-  for position, flow in line.flows {
-    all.push(File { name: flow_files.flow_name(position), contents: flow_files.flow_json(flow) })
-  }
-
-  all
 }
 
 pub fn save(folder: Path, new_files: [File]) {
@@ -80,5 +59,5 @@ fn find_foreign_entry(folder: Path) -> Text? {
 fn is_ours(entry: io.WalkEntry) -> Bool {
   if entry.name == flow_files.folder_name { return entry.stat.kind == :folder }
 
-  entry.stat.kind == :file and (fixed_names.has(entry.name) or flow_files.is_flow_name(entry.name))
+  entry.stat.kind == :file and output_files.is_our_name(entry.name)
 }

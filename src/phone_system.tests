@@ -3,7 +3,7 @@ import json
 import ./calendar_csv
 import ./catalog_csv
 import ./listening { Pace }
-import ./output_folder { File }
+import ./output_files { File }
 import ./phone_line { Settings }
 import ./plan { ChoiceLimit }
 
@@ -16,7 +16,7 @@ pub fn written_files(
   catalog = catalog_csv.parse(csv)
   calendar = calendar_csv.parse("date,name,offices,hours\n{calendar_rows}", catalog)
   settings = Settings { limit, pace: Pace { words_per_minute: 150 }, greeting: "Hello.", operator }
-  output_folder.files(catalog, calendar, phone_line.build(catalog, calendar, settings))
+  output_files.of(catalog, calendar, phone_line.build(catalog, calendar, settings))
 }
 
 pub fn contents(written: [File], name: Str) -> Text {

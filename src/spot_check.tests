@@ -6,7 +6,7 @@ import ./drawn_calendar { Rows, Year, dates }
 import ./drawn_catalog { Drawing }
 import ./listening { Pace }
 import ./main { with_catalog }
-import ./output_folder
+import ./output_files
 import ./phone_line { Settings }
 import ./phone_system { Call, contents, dial_every_key, stretches_on }
 import ./plan { ChoiceLimit }
@@ -35,7 +35,7 @@ test "it says what the written files do, at both ends of each of their entries" 
   calendar = calendar_csv.parse("date,name,offices,hours\n{year.csv_rows()}", catalog)
   settings = Settings { limit, pace: Pace { words_per_minute: 150 }, greeting: "Hello." }
   line = phone_line.build(catalog, calendar, settings)
-  written = output_folder.files(catalog, calendar, line)
+  written = output_files.of(catalog, calendar, line)
   for day, date in dates {
     for stretch in stretches_on(written, date, day % 7) {
       calls = dial_every_key(json.parse(contents(written, stretch.flow)), limit)
