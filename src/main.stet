@@ -12,28 +12,36 @@ import ./calendar { Calendar }
 import ./calendar_csv
 import ./catalog { Refusal }
 import ./catalog_csv
-import ./folder_swap
 import ./listening { Pace, WordsPerMinute }
 import ./outline
 import ./output_files
 import ./output_folder
+import ./parent_folder
 import ./phone_line { Settings }
 import ./plan { ChoiceLimit }
 import ./spot_check { CityTime }
 
 // The only change that a run makes to any file is to replace a folder as a whole.
 claim never uses files except [
-  io.read_text,
-  io.walk,
-  io.Folder.sync_tree,
-  FileInfo.open_parent,
-  folder_swap.open_beside,
-  file_details.folder_of,
-  file_details.metadata,
-  file_details.metadata_of,
+  // Only these three write. The first makes a new folder and swaps it for the old one, and the
+  // other two can only add to that new one.
   file_trees.save_tree_with,
   file_trees.TreeWriter.add_folder,
   file_trees.TreeWriter.add_file,
+
+  // These only read: the catalog and the calendar, the old folder's names, and groups and modes.
+  io.read_text,
+  io.walk,
+  file_details.metadata,
+  file_details.metadata_of,
+
+  // These only open a folder that's already there. Changing it would take a call that isn't listed.
+  FileInfo.open_parent,
+  parent_folder.open_beside,
+  file_details.folder_of,
+
+  // This flushes what's been written to disk, and changes no name or contents.
+  io.Folder.sync_tree,
 ]
 
 // That's never done for input that's refused, or to a folder that holds someone else's file.

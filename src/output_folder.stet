@@ -4,8 +4,9 @@ import error
 import file_trees
 import io
 import system
+import ./early_flush { flush_new_files }
 import ./flow_files
-import ./folder_swap { find_other_group, flush_new_files }
+import ./folder_group { find_other_group }
 import ./output_files { File }
 
 pub data ForeignEntry { name: Text }
@@ -14,6 +15,8 @@ pub ForeignEntry is Shown {
   fn text(self) -> LogLine { "it holds {@name}, which would be lost" }
 }
 
+// Writes the files in a new folder beside the old one, and then swaps the two. It's refused if the
+// old one holds anything of someone else's.
 pub fn save(folder: Path, new_files: [File]) {
   if find_foreign_entry(folder) is some(name) { fail ForeignEntry { name } }
 
