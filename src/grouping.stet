@@ -2,7 +2,7 @@
 import ./catalog { Service }
 import ./listening { Pace }
 import ./paging { Item, Spot }
-import ./pins
+import ./pins { Pin }
 
 // A service or a topic, by its position in their list.
 pub type Subject = service(Size) | topic(Size)
@@ -29,14 +29,18 @@ pub spec fn has_no_pins(topics: [Topic]) -> Bool {
   every topic in topics { topic.is_unpinned() }
 }
 
-// The operator is in none of the topics.
-pub fn topics(services: [Service], pace: Pace, operator: Size?) -> List<Topic> {
-  claim if catalog.has_no_pins(services) { succeeds and has_no_pins(result) }
+// Groups the services at those positions. `pinned` has their pins, by position.
+pub fn topics(
+  services: [Service],
+  positions: [Size],
+  pinned: Map<Size, Pin>,
+  pace: Pace,
+) -> List<Topic> {
+  claim if pinned.is_empty() { has_no_pins(result) }
 
   var by_name = Map<Text, Topic>()
-  for index, pin in pins.of(services, operator) {
-    if index == operator { continue }
-
+  for index in positions {
+    pin = pinned.get(index)
     service = services[index]
     edit topic = by_name.get_or_insert(service.topic, Topic {
       name: service.topic,

@@ -26,11 +26,17 @@ pub fn design(services: [Service], limit: ChoiceLimit, pace: Pace, operator: Siz
     fail refusal("the operator leaves no room for the other services: allow more than 2 choices")
   }
 
+  // The operator is set aside while the others are laid out, and then goes on every page.
+  others = List<Size>.filled_by(services.size, index => index).filter(index => index != operator)
+  pinned = pins.of(services, others, is_zero_taken: operator is not none)
   pager = Pager.new(limit, pace, operator.map(index => services[index]))
-  topics = shortcuts.choose(grouping.topics(services, pace, operator), pager)
+  topics = shortcuts.choose(grouping.topics(services, others, pinned, pace), pager)
   var draft = Draft { limit, menus: [], keys: List.filled(services.size, List<Key>()) }
   draft.add_pages("the main menu", grouping.main_menu(topics), [], topics, pager)
-  if operator is some(index) { draft.add_operator(index, services[index]) }
+  if operator is some(index) {
+    draft.add_operator(index, services[index].label)
+    pins.check_operator(services, index, draft.menus)
+  }
 
   plan.checked(draft.menus, draft.keys, services, limit, operator)
     else panic("the menus that were drafted break a rule")
@@ -90,14 +96,11 @@ fn Draft.add_pages(
 }
 
 // Puts the operator in the place that the pager left for it on every page.
-fn Draft.add_operator(edit self, index: Size, operator: Service) {
+fn Draft.add_operator(edit self, index: Size, label: Str) {
   for edit menu in @menus {
     place = menu.count(choice => choice.key != :pound)
-    menu.insert(place, Choice { key: :zero, label: operator.label, next: :service(index) })
+    menu.insert(place, Choice { key: :zero, label, next: :service(index) })
   }
 
   @keys[index] = [:zero]
-  if operator.pin is some(pin) and plan.dial(@menus, pin) != index {
-    fail refusal("{pins.describe(operator)}: the operator is on 0, so those keys wouldn't reach it")
-  }
 }

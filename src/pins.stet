@@ -1,53 +1,54 @@
 // Works out what the pinned key sequences mean for the menus, and refuses pins that clash.
-import ./catalog { Refusal, Service }
+import ./catalog { Refusal, Service, refusal }
 import ./keypad { Key }
 import ./paging { Spot }
+import ./plan { Menu }
 
 // "2 # 1" pins the service's topic to key 2 of the main menu, and the service to key 1 on the
 // second page of that topic's menu. "3" pins the service to the main menu itself, and leaves its
 // topic free.
 pub data Pin { topic: Spot?, service: Spot }
 
-// Returns the pin of each service. The operator gets none, since its keys are settled already.
-pub fn of(services: [Service], operator: Size? = none) -> List<Pin?> {
-  claim if catalog.has_no_pins(services) {
-    succeeds and every pin in result { pin is none }
-  }
+// Returns the pins of the services at those positions, by position. `is_zero_taken` says that an
+// operator has 0 in every menu.
+pub fn of(services: [Service], positions: [Size], is_zero_taken: Bool = false) -> Map<Size, Pin> {
+  claim if catalog.has_no_pins(services) { succeeds and result.is_empty() }
 
-  var pins = List<Pin?>(), problems = List<Text>()
-  for position, service in services {
-    keys = service.pin else {
-      pins.push(none)
-      continue
-    }
-
-    if position == operator {
-      pins.push(none)
-      continue
-    }
-
-    if operator is not none and keys.has(:zero) {
+  var pins = Map<Size, Pin>(), problems = List<Text>()
+  for position in positions {
+    service = services[position]
+    keys = service.pin else continue
+    if is_zero_taken and keys.has(:zero) {
       problems.push("{describe(service)}: 0 is the operator's key in every menu")
     }
 
-    pin = split(keys)
-    if pin is none {
+    pin = split(keys) else {
       problems.push("{describe(service)}: a pin has one or two digits, and ends with one")
+      continue
     }
 
-    for index, earlier in pins {
-      if clash(services[index], earlier else continue, service, pin else continue) is some(reason) {
-        problems.push("{describe(services[index])} and {describe(service)}: {reason}")
+    for earlier, earlier_pin in pins {
+      if clash(services[earlier], earlier_pin, service, pin) is some(reason) {
+        problems.push("{describe(services[earlier])} and {describe(service)}: {reason}")
         break
       }
     }
 
-    pins.push(pin)
+    pins[position] = pin
   }
 
   if not problems.is_empty() { fail Refusal { problems } }
 
   pins
+}
+
+// The operator's own pin shapes no menu, so it can only be judged once the menus are finished. One
+// such as "1 0" is kept if they have that 0 anyway.
+pub fn check_operator(services: [Service], operator: Size, menus: [Menu]) {
+  service = services[operator]
+  if service.pin is some(keys) and plan.dial(menus, keys) != operator {
+    fail refusal("{describe(service)}: the operator is on 0, so those keys wouldn't reach it")
+  }
 }
 
 fn split(keys: [Key]) -> Pin? {
@@ -86,7 +87,7 @@ fn clash(a: Service, a_pin: Pin, b: Service, b_pin: Pin) -> Text? {
   none
 }
 
-pub fn describe(service: Service) -> Text {
+fn describe(service: Service) -> Text {
   keys = service.pin else panic("only pinned services are described")
   "\"{service.label}\" (pin {keypad.written(keys)})"
 }

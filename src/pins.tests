@@ -3,15 +3,15 @@ fn service(label: Str, topic: Str, pin: Str) -> Service {
 }
 
 test "a pin gives the spots of the service and its topic" {
-  expect of([service("a", "t", "# 2 # # 1"), service("b", "t", "0")]) == [
-    Pin { topic: Spot { page: 1, key: :two }, service: Spot { page: 2, key: :one } },
-    Pin { topic: none, service: Spot { page: 0, key: :zero } },
-  ]
+  expect of([service("a", "t", "# 2 # # 1"), service("b", "t", "0")], [0, 1]) == Map.of_pairs([
+    (0, Pin { topic: Spot { page: 1, key: :two }, service: Spot { page: 2, key: :one } }),
+    (1, Pin { topic: none, service: Spot { page: 0, key: :zero } }),
+  ])
 }
 
 // Returns what's wrong with a pin beside "2 1", whose service is in the topic "streets".
 fn problem_with(topic: Str, pin: Str) -> Text {
-  _ = of([service("a", "streets", "2 1"), service("b", topic, pin)]) catch Refusal(e) {
+  _ = of([service("a", "streets", "2 1"), service("b", topic, pin)], [0, 1]) catch Refusal(e) {
     return e.problems.join("\n")
   }
 
