@@ -79,10 +79,14 @@ pub fn checked(
   if not menus.all(menu => 1 <= menu.size <= limit and has_rising_keys(menu)) { return none }
   for index, service in services {
     if dial(menus, keys[index]) != index { return none }
-    if service.pin is some(pin) and dial(menus, pin) != index { return none }
 
-    required_keys: List<Key>? = if index == operator { [:zero] } else { service.pin }
-    if required_keys is some(required) and required != keys[index] { return none }
+    if index == operator {
+      // Every menu's 0 reaches the operator. Its keys are the main menu's, but its pin may be any.
+      if keys[index] != [:zero] { return none }
+      if service.pin is some(pin) and dial(menus, pin) != index { return none }
+    } else if service.pin is some(pin) and pin != keys[index] {
+      return none
+    }
   }
 
   if operator is some(service) and not menus.all(menu => has_only_on_zero(menu, service)) {
