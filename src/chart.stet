@@ -16,7 +16,7 @@ pub const file_name = "chart.html"
 const style: Html = embed "chart_style.html"
 
 pub fn html(catalog: Catalog, calendar: Calendar, line: PhoneLine) -> Html {
-  lines = outline.lines(line.plan)
+  lines = outline.lines_without_extra_zeros(line.plan)
   """
     <!doctype html>
     <html lang="en">

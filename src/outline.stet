@@ -8,16 +8,18 @@ import ./plan { Plan }
 // `service` is none for a topic.
 pub data Line { keys: List<Key>, label: Text, service: Size?, is_in_topic: Bool }
 
-// Lists each service once, so the operator is only at the main menu's first 0.
-pub fn lines(plan: Plan) -> List<Line> {
-  spoken_lines(plan).filter(line => not line.is_repeat(plan))
+// Lists each service once.
+pub fn lines_without_extra_zeros(plan: Plan) -> List<Line> {
+  lines_with_extra_zeros(plan).filter(line => not line.is_extra_zero(plan))
 }
 
-fn Line.is_repeat(self, plan: Plan) -> Bool {
-  @service is some(service) and @keys != plan.keys[service]
+// The operator is on 0 of every page, and each 0 but that of the main menu's first page is extra.
+fn Line.is_extra_zero(self, plan: Plan) -> Bool {
+  @service is some(service) and service == plan.operator and @keys != [:zero]
 }
 
-fn spoken_lines(plan: Plan) -> List<Line> {
+// Lists every topic and service that's read out.
+fn lines_with_extra_zeros(plan: Plan) -> List<Line> {
   var found = List<Line>()
   add_lines(edit found, plan, 0, [])
   found
@@ -41,7 +43,7 @@ fn add_lines(edit found: List<Line>, plan: Plan, menu: Size, path: [Key]) {
 // cause.
 pub fn warnings(plan: Plan, services: [Service]) -> List<Text> {
   var topics_heard = Set<Text>(), found = List<Text>()
-  for line in lines(plan) {
+  for line in lines_without_extra_zeros(plan) {
     service = line.service else {
       _ = topics_heard.add(line.label)
       continue
@@ -61,10 +63,10 @@ pub fn warnings(plan: Plan, services: [Service]) -> List<Text> {
 // What the command prints: the menus, and how long callers wait.
 pub fn report(plan: Plan, services: [Service], pace: Pace) -> Text {
   var rows: List<List<Text>> = [["Keys", "Choice", "Calls", "Wait"]]
-  for line in spoken_lines(plan) {
+  for line in lines_with_extra_zeros(plan) {
     indent = if line.is_in_topic { "  " } else { "" }
     var row: List<Text> = [keypad.written(line.keys), "{indent}{line.label}"]
-    if line.service is some(service) and not line.is_repeat(plan) {
+    if line.service is some(service) and not line.is_extra_zero(plan) {
       row.push(services[service].calls.with_commas())
       row.push(seconds_text(listening.wait(plan, service, pace)))
     }
