@@ -1,5 +1,5 @@
 import ./catalog { Calls }
-import ./plan as plans { Choice }
+import ./plan { checked, sample_keys, sample_menus }
 
 const word_a_second = Pace { words_per_minute: 60 }
 
@@ -8,18 +8,7 @@ fn sample_services(calls: [Calls; 3]) -> List<Service> {
 }
 
 fn sample_plan() -> Plan {
-  menus: List<plans.Menu> = [
-    [
-      Choice { key: :one, label: "an operator", next: :service(0) },
-      Choice { key: :two, label: "streets", next: :menu(1) },
-    ],
-    [
-      Choice { key: :one, label: "potholes", next: :service(1) },
-      Choice { key: :pound, label: "more options", next: :menu(2) },
-    ],
-    [Choice { key: :one, label: "broken street lights", next: :service(2) }],
-  ]
-  plans.checked(menus, [[:one], [:two, :one], [:two, :pound, :one]], sample_services([0; 3]), 2)
+  checked(sample_menus(), sample_keys, sample_services([0; 3]), 2)
     else panic("the sample keeps the rules")
 }
 

@@ -1,11 +1,24 @@
 // Reads the written files as README.md tells a phone system to, and calls the line.
 import json
 import ./calendar_csv
+import ./catalog { Catalog }
 import ./catalog_csv
 import ./listening { Pace }
 import ./output_files { File }
-import ./phone_line { Settings }
+import ./phone_line { PhoneLine, Settings }
 import ./plan { ChoiceLimit }
+
+// What a run builds from a catalog and a calendar's rows, and the files that it would write.
+pub data Run { catalog: Catalog, line: PhoneLine, written: List<File> }
+
+pub fn Run.of(csv: Str, limit: ChoiceLimit, calendar_rows: Str, operator: Size? = none) -> Run {
+  catalog = catalog_csv.parse(csv)
+  calendar = calendar_csv.parse("date,name,offices,hours\n{calendar_rows}", catalog)
+  settings = Settings { limit, pace: Pace { words_per_minute: 150 }, greeting: "Hello.", operator }
+  line = phone_line.build(catalog, calendar, settings)
+  written = output_files.of(catalog, calendar, line)
+  Run { catalog, line, written }
+}
 
 pub fn written_files(
   csv: Str,
@@ -13,10 +26,7 @@ pub fn written_files(
   calendar_rows: Str = "",
   operator: Size? = none,
 ) -> List<File> {
-  catalog = catalog_csv.parse(csv)
-  calendar = calendar_csv.parse("date,name,offices,hours\n{calendar_rows}", catalog)
-  settings = Settings { limit, pace: Pace { words_per_minute: 150 }, greeting: "Hello.", operator }
-  output_files.of(catalog, calendar, phone_line.build(catalog, calendar, settings))
+  Run.of(csv, limit, calendar_rows, operator).written
 }
 
 pub fn contents(written: [File], name: Str) -> Text {
@@ -105,6 +115,16 @@ pub data Topic { label: Text, keys: Text }
 
 pub fn words(prompts: json.Node) -> List<Text> {
   prompts.items().map(prompt => "{prompt.at("text").text()}")
+}
+
+// Returns the clip's name and the words of each prompt in a flow.
+pub fn every_prompt(flow: json.Doc) -> List<(Text, Text)> {
+  var prompts = flow.at("greeting").items().list()
+  for part in flow.at("menus").items().list() + flow.at("services").items().list() {
+    prompts.extend(part.at("say").items().list())
+  }
+
+  prompts.map(prompt => ("{prompt.at("clip").text()}", "{prompt.at("text").text()}"))
 }
 
 // Presses every key that the menus read out, and returns the calls in that order.

@@ -3,7 +3,7 @@ fn service(pin: List<Key>? = none) -> Service {
 }
 
 // Service 0 is on the main menu, 1 is in a topic's menu, and 2 is on that topic's second page.
-fn sample_menus() -> List<Menu> {
+pub fn sample_menus() -> List<Menu> {
   [
     [
       Choice { key: :one, label: "an operator", next: :service(0) },
@@ -17,7 +17,7 @@ fn sample_menus() -> List<Menu> {
   ]
 }
 
-const sample_keys: List<List<Key>> = [[:one], [:two, :one], [:two, :pound, :one]]
+pub const sample_keys: List<List<Key>> = [[:one], [:two, :one], [:two, :pound, :one]]
 
 test "dialing needs all of a service's keys and no others" {
   expect dial(sample_menus(), [:two, :pound, :one]) == 2

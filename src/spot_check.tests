@@ -1,14 +1,9 @@
 import json
 import server/scenarios { CommandResult, read_file, run_command }
-import ./calendar_csv
-import ./catalog_csv
 import ./drawn_calendar { Rows, Year, dates }
 import ./drawn_catalog { Drawing }
-import ./listening { Pace }
 import ./main { with_catalog }
-import ./output_files
-import ./phone_line { Settings }
-import ./phone_system { Call, contents, dial_every_key, stretches_on }
+import ./phone_system { Call, Run, contents, dial_every_key, stretches_on }
 import ./plan { ChoiceLimit }
 import ./samples { holidays, resort, town }
 
@@ -31,11 +26,7 @@ test "it says what the written files do, at both ends of each of their entries" 
   limit: ChoiceLimit,
 ) {
   year = Year.without_dead_ends(drawn, rows)
-  catalog = catalog_csv.parse(year.drawing.csv(limit))
-  calendar = calendar_csv.parse("date,name,offices,hours\n{year.csv_rows()}", catalog)
-  settings = Settings { limit, pace: Pace { words_per_minute: 150 }, greeting: "Hello." }
-  line = phone_line.build(catalog, calendar, settings)
-  written = output_files.of(catalog, calendar, line)
+  Run { catalog, line, written } = Run.of(year.drawing.csv(limit), limit, year.csv_rows())
   for day, date in dates {
     for stretch in stretches_on(written, date, day % 7) {
       calls = dial_every_key(json.parse(contents(written, stretch.flow)), limit)

@@ -3,7 +3,7 @@ import server/scenarios { read_file, run_command }
 import ./drawn_calendar { Rows, Year }
 import ./drawn_catalog { Drawing }
 import ./main { read_json, with_catalog }
-import ./phone_system { contents, dated_schedule, schedule, written_files }
+import ./phone_system { contents, dated_schedule, every_prompt, schedule, written_files }
 import ./plan { ChoiceLimit }
 import ./samples { town }
 
@@ -18,16 +18,9 @@ test "the script has just the clips of all the flows" (
   stretches = schedule(written) + dated_schedule(written).values().flat_map(of_date => of_date)
   var played = Map<Text, Text>()
   for name in Set.of(stretches.map(stretch => stretch.flow)) {
-    flow = json.parse(contents(written, name))
-    var prompts = flow.at("greeting").items().list()
-    for part in flow.at("menus").items().list() + flow.at("services").items().list() {
-      prompts.extend(part.at("say").items().list())
-    }
-
     // One name never stands for two different lines.
-    for prompt in prompts {
-      words = prompt.at("text").text()
-      expect played.get_or_insert(prompt.at("clip").text(), words) == words
+    for (clip, words) in every_prompt(json.parse(contents(written, name))) {
+      expect played.get_or_insert(clip, words) == words
     }
   }
 
@@ -41,14 +34,8 @@ test "the script has each clip that a flow plays, once, and no other" with scena
     expect run_command("catalog.csv --out line --greeting Hello.").exit_code == 0
     var played = Set<Text>()
     for period in 1..=3 {
-      flow = read_json("line/flows/period-0{period}.json")
-      var prompts = flow.at("greeting").items().list()
-      for part in flow.at("menus").items().list() + flow.at("services").items().list() {
-        prompts.extend(part.at("say").items().list())
-      }
-
-      for prompt in prompts {
-        _ = played.add("{prompt.at("clip").text()}  {prompt.at("text").text()}")
+      for (clip, words) in every_prompt(read_json("line/flows/period-0{period}.json")) {
+        _ = played.add("{clip}  {words}")
       }
     }
 
