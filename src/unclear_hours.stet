@@ -57,15 +57,15 @@ fn WrittenTime.notation(self) -> Notation {
 // Only an overlap can make a day unclear. So each day is judged once, when a reader would first
 // come to an overlap on it.
 pub fn find_unclear_day(clauses: [Clause]) -> Day? {
-  var judged = List<Day>()
+  var is_judged = [false; 7]
   for i, clause in clauses {
     for earlier in clauses[..i] {
       if not overlaps(clause.shifts, earlier.shifts) { continue }
 
       for day in clause.days {
-        if not earlier.days.has(day) or judged.has(day) { continue }
+        if is_judged[Int(day)] or not earlier.days.has(day) { continue }
         if is_unclear_day(clauses.filter(other => other.days.has(day))) { return day }
-        judged.push(day)
+        is_judged[Int(day)] = true
       }
     }
   }
