@@ -8,10 +8,11 @@
 5. I'm never transferred to an office that's closed at that minute of that date, and an open office
    always takes its own calls.
 6. At every minute of every date, exactly one call flow answers the line.
-7. A run that fails leaves the last good files as they were, and no run removes a file of mine. There
-   are two exceptions. A disk that fails just after the swap may leave all the new files. And a file is
-   lost if it arrives in the last instant, between the final search of the folder and the swap. That
-   search comes after the new files have been written and flushed. README.md says how long that leaves.
+7. A run that fails leaves the last good files as they were, and no run removes a file of mine. But a
+   disk that fails just after the swap may leave all the new files. And a file is lost if it has one of
+   the program's names in an earlier run's folder, or arrives between the final search of the folder and
+   the swap. That search comes after the new files have been written and flushed. README.md says how long
+   that leaves.
 8. A calendar changes no call on a date that it doesn't list.
 9. `--at` tells me what the written files would do at that minute.
 10. With `--operator`, whichever menu I'm in, pressing 0 does just what it does on the main menu.
@@ -43,25 +44,20 @@
   ones and leave some out, or if one part does that to the others for the same days. A whole day is exempt.
   So `Mon-Fri 8am-5pm; Wed 8am-7pm` is accepted, but `Sat 8am-12pm; Sat 1pm-5pm; Sat 8am-12pm` is refused.
   So is `Mon-Fri 8am-5pm; Wed,Sat 8am-7pm`, where either part could be the exception.
-- A phone number is any digits, spaces and `+-.()`, and is passed on as written, whatever its length.
-- Rows that share a number are each taken at their word, with no warning if their hours differ. So a
-  calendar's `office ID` closes just that row.
+- A phone number is any digits, spaces and `+-.()`.
 - Times are on the city's own clock.
 - A catalog is refused if, at some minute, a call's fallbacks run out or go in a circle. So is one with
   a `(fallback only)` row that no fallback names.
 - Line breaks and runs of spaces, in a cell or in the greeting, count as one space.
 - A call volume is a whole number from 0 to a billion.
 - The menus are printed before the files are written. If they can't be printed, nothing is written.
-- The flows are plain JSON, for no particular phone system.
 - `--out` can't be a link or `.`, and the folder above it has to exist.
-- Edits to the program's own files are lost at the next run.
 - An output folder is refused for its group only if a new folder there would get another, and the group's
   permissions differ from everyone else's. The message gives groups by number.
 - The output folder itself keeps its mode, less the umask. What's in it gets the umask's.
 
 ## Other rules of `--operator`
-- The operator stays in its topic for the calendar, so `topic NAME,closed` applies to its office.
-- Its own pin shapes no menu. One such as `1 0` is accepted if the menus have that 0 anyway.
+- The operator's own pin shapes no menu. One such as `1 0` is accepted if the menus have that 0 anyway.
 - All its callers are taken to press 0 on the main menu's first page. Anyone who presses pound has
   heard it offered first, and that counts in their wait.
 - A catalog's bad rows are reported before a wrong id, and a wrong id before a calendar's bad rows.

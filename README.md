@@ -1,66 +1,74 @@
 # Phone menus by demand
 
-Builds a city's telephone menus from its service catalog. It groups the services by topic, puts the
-common ones where they're heard soonest, and writes separate menus for closed hours and holidays.
+This command builds the telephone menus for a city's nonemergency line from a spreadsheet of its services.
+It groups the services by topic and puts the common ones where callers hear them soonest. It then writes
+call flows for open hours, closed hours and holidays, a script for recording the voice, and a chart for
+operators.
+
+## Building the menus
+Staff list the services in a CSV file, which is called the catalog. Each row says how many calls a service
+gets, who answers them and when, and what happens while that office is closed. This is a small town's:
+
+    $ cat examples/town.csv
+    id,topic,label,calls,phone,hours,fallback,pin
+    holes,streets,potholes,6200,555-0101,Mon-Fri 8am-5pm,voicemail 7101,
+    signals,streets,a broken signal,1100,555-0102,Mon-Fri 8am-5pm,transfer night,
+    pools,parks,swimming pools,280,555-0103,closed,message Pools open in June.,
+    classes,parks,classes and camps,410,555-0104,Mon-Sat 10am-6pm,voicemail 7104,
+    police,police,the police,2400,555-0105,always,,0
+    night,(fallback only),the night crew,,555-0199,always,,
+
+Build the program once, from the top of this project:
 
     stet build && cp tmp/main tmp/phone-menus
-    tmp/phone-menus examples/city.csv                   # prints the menus, and the wait for each service
-    tmp/phone-menus examples/city.csv --out tmp/line    # also writes the files
-    tmp/phone-menus examples/city.csv --calendar examples/holidays.csv --at "2027-07-05 10:00"
 
+Then give it the catalog and a folder to write. It prints the menus, with the time that a caller takes to
+reach each service.
+
+    $ tmp/phone-menus examples/town.csv --out tmp/line
+    Keys  Choice               Calls    Wait
+    1     potholes             6,200   3.6 s
+    2     a broken signal      1,100   6.0 s
+    3     parks
+    3 1     classes and camps    410  12.0 s
+    3 2     swimming pools       280  14.0 s
+    0     the police           2,400   9.6 s
+
+    5 services in 2 menus. The average wait is 5.9 s.
+
+The two street services get many calls, so they go straight on the main menu. The parks get a menu of their
+own, and the police stay on 0, where the catalog pins them. The folder `tmp/line` now holds
+[the files](#the-files) for the phone system, the voice and the operators.
+
+To see how each call would end at some moment, such as a Tuesday night, use `--at`:
+
+    $ tmp/phone-menus examples/town.csv --at "2027-07-06 22:00"
+    1 | potholes | voicemail 7101
+    2 | a broken signal | transfer 555-0199
+    3 2 | swimming pools | message Pools open in June.
+    3 1 | classes and camps | voicemail 7104
+    0 | the police | transfer 555-0105
+
+For a city of sixty services, try `examples/city.csv` with `--calendar examples/holidays.csv`. Read the
+[limits](#limits) before you put a line into service.
+
+## Options
 | Option | |
 |-|-|
 | `--calendar FILE` | Holidays and other dates with special hours. |
 | `--operator ID` | A service to offer on key 0 of every menu. |
 | `--out FOLDER` | The folder to write. It has to be new, empty or an earlier run's. |
-| `--at "2027-07-05 10:00"` | Prints how each service's call ends at that minute, in place of the menus. |
+| `--at "2027-07-05 10:00"` | Prints how each service's call ends at that minute, in the catalog's order and in place of the menus. It doesn't affect the files. |
 | `--max-choices N` | The most choices in one menu, from 2 to 9. The default is 5. |
 | `--words-per-minute N` | How fast the voice speaks. The default is 150. |
 | `--greeting TEXT` | The first words of every call. The default sends emergencies to 911. |
 
-It exits with 1 if no menus can be built from the catalog and the calendar, and with 2 for a wrong
+The command exits with 1 if no menus can be built from the catalog and the calendar, and with 2 for a wrong
 option or a file that can't be read or written. An option that's given twice is a wrong one, even with
 the same value, so keep all your dates in one calendar.
 
-`--at` prints `KEYS | LABEL | ENDING` for each service, in the catalog's order. The ending is
-`transfer NUMBER`, `voicemail NUMBER` or `message TEXT`. It doesn't affect the files.
-
-**Keep your own files out of the output folder.** If it holds one, the run exits with 2 and changes
-nothing, even if the file arrived while the new ones were being written. The final search for such files
-comes after the new ones have been flushed to disk. **A file that arrives in the last instant, between
-that search and the swap, is still lost.**
-
-On a usual Linux disk, that instant doesn't grow with the time spent writing. It's two looks through the
-old folder, which took about 1 ms for the sample city and 20 ms for 1,150 flows, and a second flush that
-has none of the new files left to write, though it can wait for other programs' writes. On a network share
-or a container's overlay, that flush visits each new file again. If the folder's name has over 238 bytes,
-it's the only flush, and so takes longer.
-
-## Letting the phone system read the files
-**Each run makes the folder and its files anew,** so access that you give to them doesn't last. Give it
-to a folder above them, which passes its group on. Here `daemon` stands for the phone system's group.
-Do this once, as root or as a member of that group:
-
-    mkdir phones && chgrp daemon phones && chmod 2750 phones
-
-Then write into it each time, with a umask that lets the group read:
-
-    (umask 027 && tmp/phone-menus examples/city.csv --out phones/line)
-
-The group also has to be able to enter the folders above `phones`.
-
-If the output folder itself has been given to another group, with permissions of its own, replacing it
-would lock that group out. So the run exits with 2, keeps the old files, and gives the `chgrp` that
-undoes it.
-
 ## The catalog
 The catalog is a CSV file in UTF-8, with these eight columns in any order. Others are ignored.
-
-    id,topic,label,calls,phone,hours,fallback,pin
-    holes,streets,potholes,6200,555-0101,Mon-Fri 8am-5pm,voicemail 7101,1 1
-    signals,streets,a broken signal,1100,555-0102,Mon-Fri 8am-5pm,transfer night,
-    pools,parks,swimming pools,280,555-0103,closed,message Pools open in June.,
-    night,(fallback only),the night crew,,555-0199,always,,
 
 | Column | |
 |-|-|
@@ -69,20 +77,26 @@ The catalog is a CSV file in UTF-8, with these eight columns in any order. Other
 | `label` | The words in "For …, press one." A topic is spoken in the same way. |
 | `calls` | Its call volume over any span of time, the same for every row. |
 | `phone` | The number to transfer to. |
-| `hours` | `always`, `closed`, or days and times: `Mon-Fri 8am-12pm 1pm-5:30pm; Sat,Sun 09:00-13:00`. `daily 10pm-6am` runs overnight. A day that's named twice has both sets of hours, and is refused if its own overlap its usual ones and leave some out. |
+| `hours` | `always`, `closed`, or days and times: `Mon-Fri 8am-12pm 1pm-5:30pm; Sat,Sun 09:00-13:00`. `daily 10pm-6am` runs overnight, and a whole day is `00:00-24:00`. A day that's named twice has both sets of hours, and is refused if its own overlap its usual ones and leave some out. |
 | `fallback` | `message TEXT`, `voicemail NUMBER` or `transfer ID`. If that office is closed too, its own fallback is used. It can be blank if the office is always open. |
 | `pin` | Blank, or the keys that it has to keep: `0` is on the main menu, and `2 1` is key 1 in a topic at key 2. |
 
-**Write a whole day as `00:00-24:00`.** An office is closed at its closing minute, so a range from
-midnight to 23:59, on either clock, is a bad row in a catalog or a calendar. Any other range is read as
-written, so `6pm-11:59pm` is closed for the day's last minute.
-
-**A shift belongs to the day on which it starts.** So `daily 10pm-6am; Sun 12am-2am` is accepted, and is
-open on Sunday at 04:00, during Saturday's shift.
-
 A menu that's too long ends with "For more options, press pound", so keys can look like `# 2 1`.
-**Keys that aren't pinned can move whenever the catalog changes.** To keep the ones that you've
-published, copy them into `pin`.
+
+## The files
+The output folder has these files. The schedule and the flows are plain JSON, for no particular phone system.
+- `schedule.json` says which flow answers on each `day`, `from` one time to just before `until`.
+  Then come entries with a `date` in place of `day`, in time order. They cover the whole of each date on
+  which some office's hours change, and **the phone system has to follow them** in place of its weekday's.
+- `flows/period-01.json` and so on have a call flow for each set of offices that are open together.
+  The week's come first, and then any more that the dates need.
+  Play the `greeting`, and go to `menus[0]`. A menu plays its `say`, and the caller's key picks one of
+  its `choices`, whose `next` is a position in `menus` or in `services`. A service plays its `say`,
+  and its `then` is a `transfer`, a `voicemail` or `hang_up`.
+- `script.txt` has each line to record, with the name of its clip. A name depends only on the words,
+  so after a change you record just the new ones.
+- `chart.html` is a page for operators to print: keys, numbers, hours, fallbacks, the calendar's rows
+  and an A to Z index.
 
 ## The operator
 With `--operator ID`, every menu and every page of one offers that service on 0, as in "For an operator,
@@ -122,94 +136,107 @@ the row's name and that day's times in place of its weekly hours.
 Two rows can't give one date for the same `offices`. Each bad row is reported by its line, and a calendar
 that leaves some call nowhere to go is refused, with the first such date and time.
 
-## The files
-- `schedule.json` says which flow answers on each `day`, `from` one time to just before `until`.
-  Then come entries with a `date` in place of `day`, in time order. They cover the whole of each date on
-  which some office's hours change, and **the phone system has to follow them** in place of its weekday's.
-- `flows/period-01.json` and so on have a call flow for each set of offices that are open together.
-  The week's come first, and then any more that the dates need.
-  Play the `greeting`, and go to `menus[0]`. A menu plays its `say`, and the caller's key picks one of
-  its `choices`, whose `next` is a position in `menus` or in `services`. A service plays its `say`,
-  and its `then` is a `transfer`, a `voicemail` or `hang_up`.
-- `script.txt` has each line to record, with the name of its clip. A name depends only on the words,
-  so after a change you record just the new ones.
-- `chart.html` is a page for operators to print: keys, numbers, hours, fallbacks, the calendar's rows
-  and an A to Z index.
+## Letting the phone system read the files
+**Each run makes the folder and its files anew,** so access that you give to them doesn't last. Give it
+to a folder above them, which passes its group on. Here `daemon` stands for the phone system's group.
+Do this once, as root or as a member of that group:
+
+    mkdir phones && chgrp daemon phones && chmod 2750 phones
+
+Then write into it each time, with a umask that lets the group read:
+
+    (umask 027 && tmp/phone-menus examples/city.csv --out phones/line)
+
+The group also has to be able to enter the folders above `phones`.
+
+If the output folder itself has been given to another group, with permissions of its own, replacing it
+would lock that group out. So the run exits with 2, keeps the old files, and gives the `chgrp` that
+undoes it.
 
 ## How the order is chosen
 A caller is taken to hear each menu up to the right choice, and to spend 2 seconds on each key. The
 wait leaves out the greeting, and uses the wording of open hours. The search moves services up to the
 main menu and reorders choices while that cuts the average wait. It may miss the very best layout.
 
+## Limits
+### Slips that get no warning
+- **A wrong am or pm is taken at its word.** `9am-12am` rings the office until midnight, and
+  `Mon-Fri 08:00-12:00; Mon-Fri 01:00-05:00` rings it at 03:00. Check a few moments with `--at`.
+- **Hours that don't overlap add up.** `Mon-Fri 8am-5pm; Fri 6pm-8pm` is open on Friday afternoon, even if
+  the evening was meant to replace it. To give Friday other hours, write `Mon-Thu 8am-5pm; Fri 6pm-8pm`.
+- **A shift belongs to the day on which it starts.** So `daily 10pm-6am; Sun 12am-2am` is open on Sunday
+  at 04:00, during Saturday's shift.
+- **An office is closed at its closing minute,** so `6pm-11:59pm` is closed for the day's last minute.
+  Only a range from midnight to 23:59 is refused for that, on either clock and in a catalog or a calendar.
+- **Two ditto marks swallow a row** of a catalog or a calendar that's typed by hand. In CSV, everything
+  from one `"` to the next is a single cell, so the second row's service or date is lost.
+- **Phone numbers are passed on as written,** even if they lack digits. Rows that share a number aren't
+  compared, so one of them can ring a desk that the other, or a calendar's `office ID`, says is closed.
+- **A calendar's `topic NAME` applies to the operator's office too,** though the operator has left that
+  topic's menu.
+
+### Running it again
+- **Keys that aren't pinned can move whenever the catalog changes.** To keep the ones that you've
+  published, copy them into `pin`. If pins fill the main menu, a new topic needs a higher `--max-choices`.
+- **Keep your own files out of the output folder,** since each run replaces all of it. A run that finds one
+  exits with 2 and changes nothing, even if the file arrived while the new ones were being written. The
+  next two limits are the exceptions.
+- **A handmade file in an earlier run's folder is lost if it has one of the program's names,** such as
+  `flows/period-99.json`. So are any edits to the program's own files.
+- **A file is lost if it arrives in the last instant,** between the final search of the folder and the swap.
+  On a usual Linux disk, that took about 1 ms for the sample city and 20 ms for an old folder of 1,150
+  flows. It doesn't grow with the time spent writing, though it can wait for other programs' writes. It's
+  longer on a network share or a container's overlay, where each new file is flushed again in that time,
+  and if the folder's name has over 238 bytes, when all the flushing is done then.
+- **A run can lock the phone system out.** Under `umask 077`, a folder that everyone could read becomes
+  private, and the run still succeeds. [Share the files](#letting-the-phone-system-read-the-files) as above.
+
+### Large calendars
+**A long calendar takes much memory and disk if offices keep many different hours.** With 60 services that
+open and close on assorted quarter hours, 365 differently named dates took 1.3 GB of memory and wrote
+500 MB of flows. With 1,000 dates, the run took 3.5 GB of memory.
+
 ## How sure it is
-**Checked on every run,** before anything is written: every service is reachable, no menu has too many
-choices, and every pin leads to its service. With `--operator`, every menu has a 0 that leads to the
-operator, and no other key does. It's proved that no flow is built without that check.
-If the check failed, the program would stop with a panic. That it always passes is only tested.
+**The menus are checked on every run,** before anything is written. Every service has to be reachable, no
+menu may have too many choices, and every pin has to lead to its service. With `--operator`, every menu's 0
+has to lead to the operator, and no other key may. It's proved that no flow is built without this check,
+which panics if it fails. That it always passes is only tested.
 
-**Proved,** of the flows and the schedule before they're written as JSON:
-- A service has the same keys in every flow. That the voice names those keys is only tested.
-- Every minute of every date belongs to exactly one flow.
-- A calendar leaves the keys, the weekly schedule and the weekly flows as they'd be without it, and
-  overrides no date that it doesn't list.
-- Who is open on a date is as "The calendar" says. So only an office's own row can open it outside its
-  weekly hours, or close it if it's always open.
-- A call is only transferred to the number of an office that's open at that minute of that date. If two
-  rows share a number, it's enough that one of them is open.
-- A service whose office is open is always transferred to that office.
-- A closed office's caller gets the first open office, mailbox or message in its chain of fallbacks,
-  however long that is. A message is played in its own words, as the last thing before hanging up.
-- Once its rows have been read, a catalog is refused only because of its pins, because two choices
-  leave no room beside the operator, or because some call, at some minute, has nowhere to go. That a
-  refusal of pins is fair is only tested.
-- Once its rows have been read, a calendar is refused only because some call has nowhere to go.
+**These rules are proved** of the flows and the schedule, before they're written as JSON:
+- A service has the same keys in every flow, and every minute of every date belongs to exactly one flow.
+- A call is only transferred to the number of an office that's open at that minute. If two rows share a
+  number, it's enough that one of them is open.
+- An open office takes its own calls. A closed one's caller gets the first open office, mailbox or message
+  in its chain of fallbacks.
+- Who is open on a date is as "The calendar" says. A calendar doesn't change the keys, the weekly schedule
+  or the weekly flows, and overrides no date that it doesn't list.
+- Once its rows have been read, a catalog is refused only for its pins, for lack of room beside the
+  operator, or because some call has nowhere to go. A calendar is then refused only for the last reason.
 
-**Proved,** of the whole command: its only change to any file is to replace a folder, after the line
-has been built and a search for other people's files in that folder has found none. A second search,
-after the step that flushes the new files, has to find none too. Once the save has reported success, the
-run doesn't fail. The search, the flush and the save themselves are only tested.
+It's also proved that the command's only change to any file is to replace a folder. It does so only after
+the line has been built and two searches of that folder have found nothing of anyone else's, and it doesn't
+fail once the save has succeeded. The searches and the save themselves are only tested.
 
-**Where the proofs stop.** They begin with the catalog, the calendar and the options as they were read,
-so hours that are misread can still send a call to a closed office. They don't rule out a panic. And they
-take six small steps on trust, which are only tested:
-- following keys through the menus
-- putting an office's shifts together, to say whether it's open
-- finding a date's place in the week
-- picking out the calendar's rows for a date
-- listing the offices that are open at one minute of a date with special hours
-- looking a moment up in the schedule
+**The proofs begin with the input as it was read,** so hours that are misread can still send a call to a
+closed office. They don't rule out a panic. They also take six small steps on trust, which are only tested:
+following keys through the menus, putting an office's shifts together, finding a date's place in the week,
+picking out a date's calendar rows, listing who is open at one minute of such a date, and looking a moment
+up in the schedule.
 
-**Only tested:**
-- *Reading the catalog, and writing the files.* Tests dial every key in the written flows of generated
-  catalogs, which have up to 8 rows with pins, fallback-only offices and hours that change at any
-  minute. Each call's keys, words and ending, and the opening hours that it speaks, are compared with
-  a plain model. The chart and the script are compared with the flows, as are the sample city's
-  printed keys. No test looks at the chart in a browser.
-- *Reading the calendar, and what's said and written for its dates.* Generated calendars have up to 8
-  rows over nine dates. Every call on those dates is compared with a plain model, with the hours that it
-  speaks, and so are the dates in the schedule, their order, and the first dead end. No new flow repeats
-  another. The chart's calendar rows are tried on one example.
-- *That `--at` says what the files would do.* It's compared with the written files at the first and last
-  minute of each entry, on those calendars.
-- *That 0 sounds and ends the same in every menu of the written flows,* on those calendars. Finding the
-  operator by its id, its own pin, and how the report, `--at` and the chart show it are tried on examples.
-- *That hours are read as they were meant, or refused.* Generated days have am or pm left off any of
-  their times, or their own hours beside up to five parts of usual ones. Some slips still pass, such as
-  `01:00-05:00` for the afternoon, and a day's own hours that were meant to replace ones that they don't
-  overlap. REVIEWS.md has others.
-- *That no two choices in a menu have the same words,* with names that are drawn to clash.
-- *That pins are refused only when no menus could keep them.* Freely chosen pins, for up to 16
-  services with or without an unpinned operator, are compared with a count of the room in each menu.
-- *That a service is read before its own topic,* or else is named in a warning. This is compared with
-  a search of every layout, for up to 8 services. NOTES.md has the case in which it can fall short.
-- *The waits, and the quality of the order.* On 200 catalogs of 5 to 8 services, the order is the very
-  best in 158. Its wait is under 0.8% longer on average, and under 16% at worst. On 200 more with two
-  pins each, that's 188, 0.6% and 22%, and on 200 with an operator it's 176, 0.4% and 11%. Larger
-  catalogs aren't compared.
-- *That a crash or a failing disk leaves the folder all old or all new.* Each test run tries about
-  half of the single faults. If the disk fails just after the swap, the run may fail with
-  the new files in place.
-- *That a file which arrives during a save is kept.* One is added at each of a small run's file operations.
-- *That the commands above share the files, run after run.* A script runs them, and looks at groups and
-  modes. It doesn't read the files from another account.
-- *That a repeated option is refused.* Each of the seven is tried.
+**Everything else is only tested:**
+- Reading the input and writing the files are tested on generated catalogs and calendars of up to 8 rows.
+  The tests dial every key in the written flows, and compare each call's keys, words and ending with a plain
+  model. They compare the script, the chart and `--at` with those flows. None opens the chart in a browser.
+- The refusal of unclear hours, of choices that sound alike and of pins that no menus could keep is tested
+  on generated input. The options and the printed report are tested on examples.
+- The order is compared with a search of every layout, for up to 8 services. In three samples of 200
+  catalogs, it's the very best for over three quarters of them. Its wait is under 0.8% longer on average,
+  and under 22% at worst. In that search, no layout reads fewer services after their own topic.
+- That a crash or a failing disk leaves the folder all old or all new is simulated, with about half of the
+  single faults in each thorough run. If the disk fails just after the swap, a run may fail with the new
+  files in place. Another test adds a file to the folder at each step of a save.
+- A script runs the commands that share the files, and looks at groups and modes. It doesn't read the files
+  from another account.
+
+To run the proofs and the tests, use `stet prove --thorough` and `stet test --thorough --scripts`.
+NOTES.md lists the rules that must always hold, and the finer ones that aren't given here.
