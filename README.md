@@ -231,7 +231,8 @@ up in the schedule.
   on generated input. The options and the printed report are tested on examples.
 - The order is compared with a search of every layout, for up to 8 services. In three samples of 200
   catalogs, it's the very best for over three quarters of them. Its wait is under 0.8% longer on average,
-  and under 22% at worst. In that search, no layout reads fewer services after their own topic.
+  and under 22% at worst. The same search tests that a service is read before its own topic where the pins
+  allow, and NOTES.md has the case in which that can fall short.
 - That a crash or a failing disk leaves the folder all old or all new is simulated, with about half of the
   single faults in each thorough run. If the disk fails just after the swap, a run may fail with the new
   files in place. Another test adds a file to the folder at each step of a save.
